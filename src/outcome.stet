@@ -1,0 +1,61 @@
+// Decides what came of one run of the simulator.
+import exec
+
+// Only `lasted` is a pass.
+pub type Outcome =
+  | lasted
+  | starved
+  | crashed(Crash)
+  | timed_out
+  | unreadable
+  | aborted  // The sweep couldn't start the run, or stopped it early.
+
+pub type Crash = exit_code(Int) | signal(Int)
+
+// Whether the output is just this word, with or without a line ending.
+spec fn says(output: [u8], word: [u8]) -> Bool {
+  output == word or output == word + ['\n'] or output == word + ['\r', '\n']
+}
+
+// `elapsed` is how long the run was seen to take. A run can end by itself after its limit, if the
+// sweep was too busy to kill it on time, and that's a timeout too.
+pub fn judge(end: exec.RunResult, output: [u8], elapsed: Duration, limit: Duration) -> Outcome {
+  spec ended_well = end.status is :exited(0) and end.complete and elapsed <= limit
+  claim (result is :lasted) == (ended_well and says(output, "lasted"))
+  claim (result is :starved) == (ended_well and says(output, "starved"))
+
+  match end.status {
+    :not_runnable | :failed(_) | :canceled => :aborted
+    :timed_out => :timed_out
+    _ if elapsed > limit => :timed_out
+    :exited(0) if end.complete => read_verdict(output)
+    :exited(0) | :too_large | :needs_terminal => :unreadable
+    :exited(code) => :crashed(:exit_code(code))
+    :killed(signal) => :crashed(:signal(signal))
+  }
+}
+
+fn read_verdict(output: [u8]) -> Outcome {
+  match output {
+    "lasted" | "lasted\n" | "lasted\r\n" => :lasted
+    "starved" | "starved\n" | "starved\r\n" => :starved
+    else => :unreadable
+  }
+}
+
+// This is longer than any verdict, so output that's cut off here is still unreadable.
+const max_kept_bytes = 16
+
+// The start of what a run has printed. A simulator that prints without end can't use up the memory.
+pub type Output { pub readonly bytes: List<u8> = [] }
+  claim @bytes.size <= max_kept_bytes
+
+pub fn Output.new() -> Output { Output {} }
+
+pub fn Output.add(edit self, chunk: [u8]) {
+  // Dropping the rest never makes a verdict, or spoils one.
+  claim says(@bytes, "lasted") == says(old @bytes + chunk, "lasted")
+  claim says(@bytes, "starved") == says(old @bytes + chunk, "starved")
+
+  @bytes.extend(chunk.first_items(max_kept_bytes - @bytes.size))
+}
