@@ -1,0 +1,60 @@
+// Runs a plan's simulations, a few at a time.
+import exec
+import system
+import ./ledger { Ledger }
+import ./plan { Count, Plan, Run }
+import ./selection { Table }
+import ./simulators { Ended, Simulators }
+
+pub data Limits { max_running: Count, time_limit: Duration }
+
+// Why a sweep ended early.
+pub type Halt = not_runnable | cannot_start(system.FsError)
+
+pub data Sweep { outcomes: Table, halt: Halt? }
+
+pub fn run(program: Setting, plan: Plan, limits: Limits) -> Sweep {
+  // A sweep that wasn't halted has an outcome for each run of the plan, and for no other.
+  claim if result.halt is none {
+    every each_run: Run { result.outcomes.has(each_run) == plan.has(each_run) }
+  }
+
+  var book = Ledger.new(plan, limits.max_running), pool = Simulators.new(limits.time_limit)
+  var halt: Halt? = none
+  while halt is none and not book.is_complete() {
+    if book.issue() is some(ticket) {
+      pool.launch(program, ticket)
+
+      // Each start takes a moment. Polling between them keeps the earlier runs' times accurate.
+      pool.poll()
+    } else {
+      pool.wait()
+    }
+
+    while pool.next_ended() is some(ended) {
+      halt = halt else halt_for(ended.status)
+      book.record(take ended.ticket, ended.outcome)
+    }
+  }
+
+  for ticket in take pool.stop() { book.record(ticket, :aborted) }
+  Sweep { outcomes: book.outcomes, halt }
+}
+
+// A failure to start says nothing about the buffer size. Carrying on would rule out good sizes.
+fn halt_for(status: exec.ExitStatus) -> Halt? {
+  match status {
+    :not_runnable => :not_runnable
+    :failed(cause) => :cannot_start(cause)
+    :exited(_) | :killed(_) | :timed_out | :needs_terminal | :too_large | :canceled => none
+  }
+}
+
+pub Halt is Shown {
+  fn text(self) -> LogLine {
+    match self {
+      :not_runnable => "the simulator isn't a program that can be run"
+      :cannot_start(cause) => "the simulator couldn't be started ({cause})"
+    }
+  }
+}
