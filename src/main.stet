@@ -1,6 +1,7 @@
 // The sweep command. It reads the options, runs the sweep and prints the report.
 import cli
 import io
+import sockets
 import ./plan { BufferSize, Count, Plan }
 import ./report
 import ./selection
@@ -26,6 +27,9 @@ const exit_no_size: u8 = 1
 const exit_halted: u8 = 2
 const exit_output_lost: u8 = 3
 
+// How long the simulators have to die after a signal, before the sweep ends without its table.
+const stop_grace = 15s
+
 fn print_report(swept: Sweep, seeds: Count) -> u8 {
   io.write_stdout(report.tabulate(swept.outcomes))
   if swept.halt is some(halt) {
@@ -41,8 +45,15 @@ fn main() -> u8 {
   options = cli.read<Options>("sweep") catch e { return cli.report(e) }
   runs = Plan { from: options.from, to: options.to, step: options.step, seeds: options.seeds }
   limits = Limits { max_running: options.jobs, time_limit: options.time_limit }
-  swept = sweep.run(options.simulator.setting(), runs, limits)
-  print_report(swept, runs.seeds) catch e {
+  (swept, received) = sockets.until_signal([:int, :term, :hup], stop_grace, () => {
+    sweep.run(options.simulator.setting(), runs, limits)
+  })
+
+  exit_code = print_report(swept, runs.seeds) catch e {
     io.report(exit_output_lost, "sweep: the report was lost: {e}")
   }
+
+  // Shells expect a program to end by the signal that it received.
+  if received is some(signal) { Signals.exit_with_signal(signal) }
+  exit_code
 }

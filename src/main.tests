@@ -1,6 +1,6 @@
 // These tests run the real main on a simulated machine, with fake simulators.
 import exec { Script }
-import server/scenarios { CommandResult, run_command }
+import server/scenarios { CommandResult, run_command, start_command, wait }
 
 const heading = "buffer  lasted  starved  crashed  timed out  unreadable  aborted  first failure\n"
 
@@ -69,6 +69,34 @@ test "a run that can't be started halts the sweep" with scenarios {
     }
 
     expect Exec.calls.size == 4
+  })
+}
+
+test "Ctrl-C prints every run that was launched, and recommends nothing" with scenarios {
+  with_tool(() => {
+    Exec.register("cell", Script { steps: [:stdout("lasted\n"), :sleep(1h)] })
+    Exec.register("cell", says("lasted"), ["10"])
+    process = start_command("cell --from 10 --to 99 --seeds 2 --time-limit 2h -j 3")
+    wait(1m)
+    process.signal(:int)
+    expect process.wait_for_exit(1s) == 130
+    expect process.stdout() == heading + """
+          10       2        0        0          0           0        0
+          11       0        0        0          0           0        2  seed 1: aborted
+          12       0        0        0          0           0        1  seed 1: aborted
+
+      """
+    expect process.stderr() == "sweep: the sweep was interrupted, so no size is recommended\n"
+    expect Exec.calls.size == 5
+  })
+}
+
+test "a report that nobody can read isn't a success" with scenarios {
+  with_tool(() => {
+    Exec.register("cell", says("lasted"))
+    process = start_command("cell --from 1 --to 1 --seeds 1 --time-limit 5s")
+    process.close_output()
+    expect process.wait_for_exit(1m) == 3
   })
 }
 

@@ -1,6 +1,7 @@
 // Runs a plan's simulations, a few at a time.
 import exec
 import system
+import tasks
 import ./ledger { Ledger }
 import ./plan { Count, Plan, Run }
 import ./selection { Table }
@@ -9,10 +10,11 @@ import ./simulators { Ended, Simulators }
 pub data Limits { max_running: Count, time_limit: Duration }
 
 // Why a sweep ended early.
-pub type Halt = not_runnable | cannot_start(system.FsError)
+pub type Halt = interrupted | not_runnable | cannot_start(system.FsError)
 
 pub data Sweep { outcomes: Table, halt: Halt? }
 
+// If the task is canceled, this kills the runs that are going, and records them as aborted.
 pub fn run(program: Setting, plan: Plan, limits: Limits) -> Sweep {
   // A sweep that wasn't halted has an outcome for each run of the plan, and for no other.
   claim if result.halt is none {
@@ -35,6 +37,8 @@ pub fn run(program: Setting, plan: Plan, limits: Limits) -> Sweep {
       halt = halt else halt_for(ended.status)
       book.record(take ended.ticket, ended.outcome)
     }
+
+    if tasks.is_canceled() { halt = :interrupted }
   }
 
   for ticket in take pool.stop() { book.record(ticket, :aborted) }
@@ -46,13 +50,15 @@ fn halt_for(status: exec.ExitStatus) -> Halt? {
   match status {
     :not_runnable => :not_runnable
     :failed(cause) => :cannot_start(cause)
-    :exited(_) | :killed(_) | :timed_out | :needs_terminal | :too_large | :canceled => none
+    :canceled => :interrupted
+    :exited(_) | :killed(_) | :timed_out | :needs_terminal | :too_large => none
   }
 }
 
 pub Halt is Shown {
   fn text(self) -> LogLine {
     match self {
+      :interrupted => "the sweep was interrupted"
       :not_runnable => "the simulator isn't a program that can be run"
       :cannot_start(cause) => "the simulator couldn't be started ({cause})"
     }

@@ -57,6 +57,16 @@ expect_text err 'spindle fault'
 expect_gone hung.pid
 expect_gone left.pid
 
+# A signal kills the run that's going, and the table still has it.
+rm hung.pid
+"$PROGRAM" ./unruly --from 3 --to 7 --seeds 1 --time-limit 30s --jobs 1 > stopped 2> /dev/null &
+sweep=$!
+timeout 20 sh -c 'until [ -s hung.pid ]; do sleep 0.1; done'
+kill -TERM $sweep
+expect_exit 143 wait $sweep
+expect_text stopped 'seed 1: aborted'
+expect_gone hung.pid
+
 expect_exit 2 "$PROGRAM" ./missing --from 1 --to 7 --seeds 1 --time-limit 3s
 expect_text err "couldn't be started"
 
