@@ -22,6 +22,8 @@ pub fn Simulators.new(time_limit: Duration) -> Simulators {
   Simulators { time_limit, processes: children.Children<Run>.new(0), running: Map() }
 }
 
+pub spec fn Simulators.ticket_count(self) -> Int { @running.size }
+
 // If the program can't be started, `next_ended` says so.
 pub fn Simulators.launch(edit self, program: Setting, take ticket: Ticket) {
   run = ticket.run
@@ -43,6 +45,8 @@ pub fn Simulators.poll(edit self) { tasks.limit_waits(0s, () => @processes.wait(
 
 // Returns the next of the runs that `wait` or `poll` found to have ended.
 pub fn Simulators.next_ended(edit self) -> Ended? {
+  claim @ticket_count() == (old self).ticket_count() - if result is none { 0 } else { 1 }
+
   loop {
     match try @processes.next() {
       :output(run, chunk) => {
@@ -62,6 +66,8 @@ pub fn Simulators.next_ended(edit self) -> Ended? {
 
 // Kills whatever is still running, and returns the tickets that haven't been given back.
 pub fn Simulators.stop(take self) -> List<Ticket> {
+  claim result.size == (old self).ticket_count()
+
   @processes.stop_all()
   var tickets = List<Ticket>()
   for _, running in take @running { tickets.push(take running.ticket) }

@@ -16,6 +16,14 @@ pub data Sweep { outcomes: Table, halt: Halt? }
 
 // If the task is canceled, this kills the runs that are going, and records them as aborted.
 pub fn run(program: Setting, plan: Plan, limits: Limits) -> Sweep {
+  // The processes that have been started and not yet recorded never number more than the limit.
+  claim before exec.start(_, _) {
+    exec.start.calls.size - Ledger.record.calls.size < limits.max_running
+  }
+
+  // The table has as many entries as there were starts, even if the sweep was halted.
+  claim result.outcomes.size == exec.start.calls.size
+
   // A sweep that wasn't halted has an outcome for each run of the plan, and for no other.
   claim if result.halt is none {
     every each_run: Run { result.outcomes.has(each_run) == plan.has(each_run) }
@@ -24,6 +32,11 @@ pub fn run(program: Setting, plan: Plan, limits: Limits) -> Sweep {
   var book = Ledger.new(plan, limits.max_running), pool = Simulators.new(limits.time_limit)
   var halt: Halt? = none
   while halt is none and not book.is_complete() {
+    invariant exec.start.calls.size == book.outcomes.size + book.running.size
+    invariant Ledger.record.calls.size == book.outcomes.size
+    invariant pool.ticket_count() == book.running.size
+    invariant book.plan == plan and book.max_running == limits.max_running
+
     if book.issue() is some(ticket) {
       pool.launch(program, ticket)
 
@@ -34,6 +47,11 @@ pub fn run(program: Setting, plan: Plan, limits: Limits) -> Sweep {
     }
 
     while pool.next_ended() is some(ended) {
+      invariant exec.start.calls.size == book.outcomes.size + book.running.size
+      invariant Ledger.record.calls.size == book.outcomes.size
+      invariant pool.ticket_count() == book.running.size
+      invariant book.plan == plan and book.max_running == limits.max_running
+
       halt = halt else halt_for(ended.status)
       book.record(take ended.ticket, ended.outcome)
     }
@@ -41,7 +59,13 @@ pub fn run(program: Setting, plan: Plan, limits: Limits) -> Sweep {
     if tasks.is_canceled() { halt = :interrupted }
   }
 
-  for ticket in take pool.stop() { book.record(ticket, :aborted) }
+  spec unrecorded = pool.ticket_count()
+  for at, ticket in take pool.stop() {
+    invariant exec.start.calls.size == book.outcomes.size + unrecorded - at
+
+    book.record(ticket, :aborted)
+  }
+
   Sweep { outcomes: book.outcomes, halt }
 }
 
