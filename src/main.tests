@@ -117,3 +117,90 @@ test "bad options are refused before anything runs" with scenarios {
     expect Exec.calls.is_empty()
   })
 }
+
+test "a slot is refilled as soon as it's free, and no sooner" with scenarios {
+  with_tool(() => {
+    Exec.register("cell", Script { steps: [:sleep(10s), :stdout("lasted\n")] })
+    Exec.register("cell", Script { steps: [:sleep(1h)] }, ["10"])
+    process = start_command("cell --from 10 --to 17 --seeds 1 --time-limit 18s -j 3")
+
+    // Two slots turn over at 10s and 20s. The hung run's is freed at 18s.
+    for (pause, started) in [(5s, 3), (10s, 5), (4s, 6), (2s, 8)] {
+      wait(pause)
+      expect Exec.calls.size == started
+    }
+
+    expect process.wait_for_exit(10s) == 0
+  })
+}
+
+// These are in the order of the table's columns.
+table Behavior | failure: Str {
+  lasts        | ""
+  starves      | "starved"
+  crashes      | "exited with code 9"
+  hangs        | "timed out"
+  garbles      | "unreadable"
+}
+
+// None stands for a run that lasts, so that whole sizes often do.
+data FakeRun { behavior: Behavior?, delay_ms: u8 }
+type Jobs = Int where 1 <= it <= 7
+
+// The verdict comes in two pieces, so that the outputs of different runs interleave.
+fn script_for(fake: FakeRun) -> Script {
+  pause = Duration.from_ms(fake.delay_ms)
+  lasted = Script { steps: [:stdout("las"), :sleep(pause), :stdout("ted\n")] }
+  match fake.behavior else :lasts {
+    :lasts => lasted
+    :starves => Script { steps: [:stdout("star"), :sleep(pause), :stdout("ved\n")] }
+    :crashes => Script { ..lasted, code: 9 }
+    :hangs => Script { steps: lasted.steps + [:sleep(1h)] }
+    :garbles => Script { steps: lasted.steps + [:stdout("or did it?\n")] }
+  }
+}
+
+test "matches a simple model" (fakes: [[FakeRun; 2]; 3], jobs: Jobs) with scenarios {
+  with_tool(() => {
+    var commands = List<List<Text>>(), rows = List<Text>(), good_sizes = List<Int>()
+    for size_index, row in fakes {
+      size = 10 + size_index
+      for index, fake in row {
+        Exec.register("cell", script_for(fake), ["{size}", "{index + 1}"])
+        commands.push(["cell", "{size}", "{index + 1}"])
+      }
+
+      behaviors = row.map(fake => fake.behavior else :lasts)
+      counts = Behavior.all.map(kind => "{behaviors.count(other => other == kind)}").join(" ")
+      if behaviors.find_where(kind => kind != :lasts) is some(index) {
+        rows.push("{size} {counts} 0 seed {index + 1}: {behaviors[index].failure}")
+      } else {
+        rows.push("{size} {counts} 0")
+        good_sizes.push(size)
+      }
+    }
+
+    swept = run_command("cell --from 10 --to 12 --seeds 2 --time-limit 5s -j {jobs}")
+    lines = swept.stdout.lines().map(line => line.words().list().join(" "))
+    answer = good_sizes.first().map(size => "{size}") else "none"
+    expect Exec.calls == commands
+    expect lines[1..4] == rows
+    expect lines.last() == "Recommended buffer size: {answer}"
+    expect swept.exit_code == if good_sizes.is_empty() { 1 } else { 0 }
+  })
+}
+
+test "whatever fails, a size that starves is never recommended" with scenarios {
+  with_tool(() => {
+    Exec.register("cell", says("lasted"))
+    Exec.register("cell", says("starved"), ["10", "2"])
+    swept = simulate(() => run_command("cell --from 10 --to 11 --seeds 2 --time-limit 5s -j 2"))
+    expect not swept.stdout.contains("Recommended buffer size: 10")
+    if swept.exit_code == 0 {
+      expect swept.stdout.contains(
+        "\n    11       2        0        0          0           0        0\n"
+      )
+      expect swept.stdout.ends_with("Recommended buffer size: 11\n")
+    }
+  })
+}
