@@ -67,6 +67,23 @@ expect_exit 143 wait $sweep
 expect_text stopped 'seed 1: aborted'
 expect_gone hung.pid
 
+# This one freezes the sweep, so that it can run past its limit and still exit by itself.
+cat > overrun <<'END'
+#!/bin/sh
+until [ -s sweep.pid ]; do sleep 0.1; done
+kill -STOP "$(cat sweep.pid)"
+sleep 3
+echo lasted
+touch overran
+END
+chmod +x overrun
+"$PROGRAM" ./overrun --from 1 --to 1 --seeds 1 --time-limit 2s > late &
+echo $! > sweep.pid
+timeout 30 sh -c 'until [ -e overran ]; do sleep 0.1; done; sleep 1' || { kill -KILL $!; exit 1; }
+kill -CONT $!
+expect_exit 1 wait $!
+expect_text late 'seed 1: timed out'
+
 expect_exit 2 "$PROGRAM" ./missing --from 1 --to 7 --seeds 1 --time-limit 3s
 expect_text err "couldn't be started"
 
