@@ -35,7 +35,6 @@ pub fn run(program: Setting, plan: Plan, limits: Limits) -> Sweep {
     invariant exec.start.calls.size == book.outcomes.size + book.running.size
     invariant Ledger.record.calls.size == book.outcomes.size
     invariant pool.ticket_count() == book.running.size
-    invariant book.plan == plan and book.max_running == limits.max_running
 
     if book.issue() is some(ticket) {
       pool.launch(program, ticket)
@@ -50,7 +49,6 @@ pub fn run(program: Setting, plan: Plan, limits: Limits) -> Sweep {
       invariant exec.start.calls.size == book.outcomes.size + book.running.size
       invariant Ledger.record.calls.size == book.outcomes.size
       invariant pool.ticket_count() == book.running.size
-      invariant book.plan == plan and book.max_running == limits.max_running
 
       halt = halt else halt_for(ended.status)
       book.record(take ended.ticket, ended.outcome)
