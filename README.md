@@ -39,8 +39,8 @@ Those figures are made up, and are at the top of src/cell/shift.stet.
 ## What's proved
 - For any table of outcomes, the size that's selected is the smallest for which every seed passed,
   and none is selected only if there's no such size. A missing seed isn't a pass.
-- A run is judged a pass exactly when it exited with 0 within its time limit, and all that it printed
-  was `lasted`.
+- A run is judged a pass exactly when it exited with 0 within its time limit, left no process behind,
+  and printed just the line `lasted`. Gathering those facts is only tested.
 - The runs that have been launched and aren't yet in the table never number more than the limit.
 - The table has as many entries as runs were launched, even after Ctrl-C. No run is in it twice, and
   no entry is ever changed.
