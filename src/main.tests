@@ -1,5 +1,6 @@
 // These tests run the real main on a simulated machine, with fake simulators.
 import exec { Script }
+import unix { SignalKind }
 import server/scenarios { CommandResult, run_command, start_command, wait }
 
 const heading = "buffer  lasted  starved  crashed  timed out  unreadable  aborted  first failure\n"
@@ -72,14 +73,15 @@ test "a run that can't be started halts the sweep" with scenarios {
   })
 }
 
-test "Ctrl-C prints every run that was launched, and recommends nothing" with scenarios {
+test "a signal prints every run that was launched, and recommends nothing" with scenarios {
+  (signal, exit_code) = each((SignalKind.int, 130), (SignalKind.term, 143), (SignalKind.hup, 129))
   with_tool(() => {
     Exec.register("cell", Script { steps: [:stdout("lasted\n"), :sleep(1h)] })
     Exec.register("cell", says("lasted"), ["10"])
     process = start_command("cell --from 10 --to 99 --seeds 2 --time-limit 2h -j 3")
     wait(1m)
-    process.signal(:int)
-    expect process.wait_for_exit(1s) == 130
+    process.signal(signal)
+    expect process.wait_for_exit(1s) == exit_code
     expect process.stdout() == heading + """
           10       2        0        0          0           0        0
           11       0        0        0          0           0        2  seed 1: aborted
@@ -115,6 +117,35 @@ test "bad options are refused before anything runs" with scenarios {
     expect refusal.exit_code == 2 and refusal.stdout == ""
     expect refusal.stderr.contains(message)
     expect Exec.calls.is_empty()
+  })
+}
+
+test "the step is 1 and four runs go at once, unless the options say otherwise" with scenarios {
+  with_tool(() => {
+    Exec.register("cell", Script { steps: [:sleep(10s), :stdout("lasted\n")] })
+    process = start_command("cell --from 0 --to 5 --seeds 1 --time-limit 1m")
+    wait(5s)
+    expect Exec.calls.map(words => words[1]) == ["0", "1", "2", "3"]
+    expect process.wait_for_exit(1m) == 0
+    expect Exec.calls.size == 6
+  })
+}
+
+test "each run has the whole time limit, however long it waited for a slot" with scenarios {
+  with_tool(() => {
+    Exec.register("cell", Script { steps: [:sleep(59s), :stdout("lasted\n")] })
+    Exec.register("cell", Script { steps: [:sleep(61s), :stdout("lasted\n")] }, ["11"])
+    expect run_command("cell --from 10 --to 12 --seeds 1 --time-limit 1m -j 1") == CommandResult {
+      stdout: heading + """
+            10       1        0        0          0           0        0
+            11       0        0        0          1           0        0  seed 1: timed out
+            12       1        0        0          0           0        0
+
+        Warning: a run failed at the larger size 11.
+        Recommended buffer size: 10
+
+        """,
+    }
   })
 }
 
