@@ -18,12 +18,13 @@
 - A run that can't be started halts the sweep, and the runs in progress are killed. They're all in
   the table as aborted. So a `--jobs` that's more than the machine allows can't rule out good sizes.
 - SIGTERM and SIGHUP act as Ctrl-C does. After printing its table, the sweep ends by that signal.
+  Under nohup, SIGHUP is ignored.
 - The time limit is by the clock, from a run's launch until the sweep sees it end. So runs time out
   if the sweep is suspended for longer than that.
 - A run that times out is killed at once, with every process that it started.
 - A run that exits and leaves a process behind is unreadable, and that process is killed.
 - A verdict is in lower case with no spaces, and may end with LF, CR LF or nothing.
 - A simulator gets the sweep's folder and environment, and no input. A name without a slash is
-  looked up in PATH.
+  looked up in PATH. Stet holds back its own variables, whose names begin with `STET_`.
 - Sizes start at 0 or more. `--to` is swept only if a step lands on it.
 - A size's "first failure" is the one with the lowest seed.
