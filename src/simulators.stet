@@ -1,5 +1,5 @@
 // The simulator processes that are running. Each holds its ticket until it has ended.
-import children
+import children { Children }
 import exec
 import system
 import tasks
@@ -7,11 +7,7 @@ import ./ledger { Ticket }
 import ./outcome { Outcome, Output }
 import ./plan { Run }
 
-pub type Simulators {
-  time_limit: Duration,
-  processes: children.Children<Run>,
-  running: Map<Run, Running>,
-}
+pub type Simulators { time_limit: Duration, processes: Children<Run>, running: Map<Run, Running> }
 
 type Running { ticket: Ticket, started_at: MonotonicTime, output: Output }
 
@@ -19,10 +15,15 @@ pub data Ended { ticket: Ticket, outcome: Outcome, status: exec.ExitStatus }
 
 pub fn Simulators.new(time_limit: Duration) -> Simulators {
   // A simulator isn't sent any input, so there's no need for room to queue it.
-  Simulators { time_limit, processes: children.Children<Run>.new(0), running: Map() }
+  Simulators { time_limit, processes: Children<Run>.new(0), running: Map() }
 }
 
 pub spec fn Simulators.ticket_count(self) -> Int { @running.size }
+
+// How many processes `children` has reported as ended, or as having failed to start.
+pub spec fn exit_count() -> Int {
+  Children<Run>.next.calls.count(call => call.result is some(some(:exited(_, _))))
+}
 
 // If the program can't be started, `next_ended` says so.
 pub fn Simulators.launch(edit self, program: Setting, take ticket: Ticket) {
@@ -46,8 +47,11 @@ pub fn Simulators.poll(edit self) { tasks.limit_waits(0s, () => @processes.wait(
 // Returns the next of the runs that `wait` or `poll` found to have ended.
 pub fn Simulators.next_ended(edit self) -> Ended? {
   claim @ticket_count() == (old self).ticket_count() - if result is none { 0 } else { 1 }
+  claim exit_count() == if result is none { 0 } else { 1 }
 
   loop {
+    invariant exit_count() == 0
+
     match try @processes.next() {
       :output(run, chunk) => {
         edit running = @running.get(run) else panic("every process has a ticket")

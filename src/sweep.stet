@@ -21,6 +21,14 @@ pub fn run(program: Setting, plan: Plan, limits: Limits) -> Sweep {
     exec.start.calls.size - Ledger.record.calls.size < limits.max_running
   }
 
+  // Nor do those that haven't yet been reported as ended. Each is a tree, and a tree only ends
+  // once all that it started is gone.
+  claim before exec.start(_, options) {
+    exec.start.calls.size - simulators.exit_count() < limits.max_running
+      and options.group is :tree(grace)
+      and grace == 0s
+  }
+
   // The table has as many entries as there were starts, even if the sweep was halted.
   claim result.outcomes.size == exec.start.calls.size
 
@@ -34,6 +42,7 @@ pub fn run(program: Setting, plan: Plan, limits: Limits) -> Sweep {
   while halt is none and not book.is_complete() {
     invariant exec.start.calls.size == book.outcomes.size + book.running.size
     invariant Ledger.record.calls.size == book.outcomes.size
+    invariant simulators.exit_count() == book.outcomes.size
     invariant pool.ticket_count() == book.running.size
 
     if book.issue() is some(ticket) {
@@ -48,6 +57,7 @@ pub fn run(program: Setting, plan: Plan, limits: Limits) -> Sweep {
     while pool.next_ended() is some(ended) {
       invariant exec.start.calls.size == book.outcomes.size + book.running.size
       invariant Ledger.record.calls.size == book.outcomes.size
+      invariant simulators.exit_count() == book.outcomes.size
       invariant pool.ticket_count() == book.running.size
 
       halt = halt else halt_for(ended.status)
