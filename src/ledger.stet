@@ -43,6 +43,7 @@ pub fn Ledger.issue(edit self) -> Ticket? {
 
 pub fn Ledger.record(edit self, take ticket: Ticket, outcome: Outcome) {
   require @running.has(ticket.run)
+  proved require @running.has(ticket.run)
 
   // It adds one entry, and changes no other.
   claim @outcomes.size == old @outcomes.size + 1

@@ -13,7 +13,7 @@ pub type Outcome =
 pub type Crash = exit_code(Int) | signal(Int)
 
 // Whether the output is just this word, with or without a line ending.
-spec fn says(output: [u8], word: [u8]) -> Bool {
+pub spec fn says(output: [u8], word: [u8]) -> Bool {
   output == word or output == word + ['\n'] or output == word + ['\r', '\n']
 }
 
@@ -46,6 +46,9 @@ fn read_verdict(output: [u8]) -> Outcome {
 // This is longer than any verdict, so output that's cut off here is still unreadable.
 const max_kept_bytes = 16
 
+// The part of a run's output that it's judged by.
+pub spec fn kept(printed: [u8]) -> [u8] { printed[..min(printed.size, max_kept_bytes)] }
+
 // The start of what a run has printed. A simulator that prints without end can't use up the memory.
 pub type Output { pub readonly bytes: List<u8> = [] }
   claim @bytes.size <= max_kept_bytes
@@ -53,6 +56,8 @@ pub type Output { pub readonly bytes: List<u8> = [] }
 pub fn Output.new() -> Output { Output {} }
 
 pub fn Output.add(edit self, chunk: [u8]) {
+  claim @bytes == kept(old @bytes + chunk)
+
   // Dropping the rest never makes a verdict, or spoils one.
   claim says(@bytes, "lasted") == says(old @bytes + chunk, "lasted")
   claim says(@bytes, "starved") == says(old @bytes + chunk, "starved")

@@ -4,10 +4,15 @@ import exec
 import system
 import tasks
 import ./ledger { Ticket }
-import ./outcome { Outcome, Output }
+import ./outcome { Outcome, Output, kept }
 import ./plan { Run }
 
-pub type Simulators { time_limit: Duration, processes: Children<Run>, running: Map<Run, Running> }
+pub type Simulators {
+  pub readonly time_limit: Duration,
+  processes: Children<Run>,
+  running: Map<Run, Running>,
+}
+  claim every run, running in @running { running.ticket.run == run }
 
 type Running { ticket: Ticket, started_at: MonotonicTime, output: Output }
 
@@ -18,7 +23,37 @@ pub fn Simulators.new(time_limit: Duration) -> Simulators {
   Simulators { time_limit, processes: Children<Run>.new(0), running: Map() }
 }
 
+pub spec fn Simulators.runs(self) -> [Run] { @running.keys() }
 pub spec fn Simulators.ticket_count(self) -> Int { @running.size }
+pub spec fn Simulators.has(self, run: Run) -> Bool { @running.has(run) }
+
+// What's been kept of a run's output. It's empty unless the run is going.
+pub spec fn Simulators.output_of(self, run: Run) -> [u8] {
+  if @running.get(run) is some(running) { running.output.bytes } else { [] }
+}
+
+// All that `children` has reported this run's process to have printed.
+pub spec fn printed_by(run: Run) -> [u8] {
+  Children<Run>.next.calls.flat_map(call => {
+    if call.result is some(some(:output(source, chunk))) and source == run { chunk } else { [] }
+  })
+}
+
+// Whether `verdict` is what `judge` makes of this output, and of how this run's own process ended.
+// It doesn't say that the run was timed correctly.
+pub spec fn is_judgment(verdict: Outcome, run: Run, output: [u8], limit: Duration) -> Bool {
+  any Children<Run>.next returned some(:exited(source, end)) {
+    source == run
+      and any elapsed: Duration { verdict == outcome.judge(end, output, elapsed, limit) }
+  }
+}
+
+// Whether this run's own process exited with 0, and left nothing behind.
+pub spec fn exited_cleanly(run: Run) -> Bool {
+  any Children<Run>.next returned some(:exited(source, end)) {
+    source == run and end.status is :exited(0) and end.complete
+  }
+}
 
 // How many processes `children` has reported as ended, or as having failed to start.
 pub spec fn exit_count() -> Int {
@@ -48,9 +83,34 @@ pub fn Simulators.poll(edit self) { tasks.limit_waits(0s, () => @processes.wait(
 pub fn Simulators.next_ended(edit self) -> Ended? {
   claim @ticket_count() == (old self).ticket_count() - if result is none { 0 } else { 1 }
   claim exit_count() == if result is none { 0 } else { 1 }
+  claim @time_limit == old @time_limit
+
+  // Only the run that's returned leaves the pool.
+  claim every run: Run {
+    @has(run) == ((old self).has(run) and result?.ticket.run != run)
+  }
+
+  // Output goes to the run that printed it, and a run is judged by its own.
+  claim every run: Run { (old self).has(run) or printed_by(run) == [] }
+  claim every run: Run {
+    if @has(run) {
+      @output_of(run) == kept((old self).output_of(run) + printed_by(run))
+    }
+  }
+
+  claim if result is some(ended) {
+    run = ended.ticket.run
+    output = kept((old self).output_of(run) + printed_by(run))
+    (old self).has(run) and is_judgment(ended.outcome, run, output, @time_limit)
+  }
 
   loop {
     invariant exit_count() == 0
+    invariant every run: Run { @has(run) == (old self).has(run) }
+    invariant every run: Run { @has(run) or printed_by(run) == [] }
+    invariant every run: Run {
+      @output_of(run) == kept((old self).output_of(run) + printed_by(run))
+    }
 
     match try @processes.next() {
       :output(run, chunk) => {
@@ -70,7 +130,7 @@ pub fn Simulators.next_ended(edit self) -> Ended? {
 
 // Kills whatever is still running, and returns the tickets that haven't been given back.
 pub fn Simulators.stop(take self) -> List<Ticket> {
-  claim result.size == (old self).ticket_count()
+  claim result.map(ticket => ticket.run) == (old self).runs()
 
   @processes.stop_all()
   var tickets = List<Ticket>()

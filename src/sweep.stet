@@ -3,9 +3,10 @@ import exec
 import system
 import tasks
 import ./ledger { Ledger }
+import ./outcome { kept, says }
 import ./plan { Count, Plan, Run }
 import ./selection { Table }
-import ./simulators { Ended, Simulators }
+import ./simulators { Ended, Simulators, exited_cleanly, is_judgment, printed_by }
 
 pub data Limits { max_running: Count, time_limit: Duration }
 
@@ -13,6 +14,26 @@ pub data Limits { max_running: Count, time_limit: Duration }
 pub type Halt = interrupted | not_runnable | cannot_start(system.FsError)
 
 pub data Sweep { outcomes: Table, halt: Halt? }
+
+spec fn are_judged(outcomes: Table, limit: Duration) -> Bool {
+  every each_run, entry in outcomes {
+    entry is :aborted or is_judgment(entry, each_run, kept(printed_by(each_run)), limit)
+  }
+}
+
+// The ledger and the pool agree with each other, and with what the processes have done so far.
+spec fn are_in_step(book: Ledger, pool: Simulators, limit: Duration) -> Bool {
+  exec.start.calls.size == book.outcomes.size + book.running.size
+    and Ledger.record.calls.size == book.outcomes.size
+    and simulators.exit_count() == book.outcomes.size
+    and pool.ticket_count() == book.running.size
+    and pool.time_limit == limit
+    and every each_run: Run { pool.has(each_run) == book.running.has(each_run) }
+    and every each_run: Run {
+      book.outcomes.has(each_run) or pool.output_of(each_run) == kept(printed_by(each_run))
+    }
+    and are_judged(book.outcomes, limit)
+}
 
 // If the task is canceled, this kills the runs that are going, and records them as aborted.
 pub fn run(program: Setting, plan: Plan, limits: Limits) -> Sweep {
@@ -37,13 +58,21 @@ pub fn run(program: Setting, plan: Plan, limits: Limits) -> Sweep {
     every each_run: Run { result.outcomes.has(each_run) == plan.has(each_run) }
   }
 
+  // A run's entry is the judgment of that run, or else aborted.
+  claim are_judged(result.outcomes, limits.time_limit)
+
+  // No run is entered as a pass unless its own process exited with 0, left nothing behind, and
+  // printed the verdict and nothing else.
+  claim every each_run, entry in result.outcomes {
+    if entry is :lasted {
+      exited_cleanly(each_run) and says(printed_by(each_run), "lasted")
+    }
+  }
+
   var book = Ledger.new(plan, limits.max_running), pool = Simulators.new(limits.time_limit)
   var halt: Halt? = none
   while halt is none and not book.is_complete() {
-    invariant exec.start.calls.size == book.outcomes.size + book.running.size
-    invariant Ledger.record.calls.size == book.outcomes.size
-    invariant simulators.exit_count() == book.outcomes.size
-    invariant pool.ticket_count() == book.running.size
+    invariant are_in_step(book, pool, limits.time_limit)
 
     if book.issue() is some(ticket) {
       pool.launch(program, ticket)
@@ -55,10 +84,7 @@ pub fn run(program: Setting, plan: Plan, limits: Limits) -> Sweep {
     }
 
     while pool.next_ended() is some(ended) {
-      invariant exec.start.calls.size == book.outcomes.size + book.running.size
-      invariant Ledger.record.calls.size == book.outcomes.size
-      invariant simulators.exit_count() == book.outcomes.size
-      invariant pool.ticket_count() == book.running.size
+      invariant are_in_step(book, pool, limits.time_limit)
 
       halt = halt else halt_for(ended.status)
       book.record(take ended.ticket, ended.outcome)
@@ -67,9 +93,11 @@ pub fn run(program: Setting, plan: Plan, limits: Limits) -> Sweep {
     if tasks.is_canceled() { halt = :interrupted }
   }
 
-  spec unrecorded = pool.ticket_count()
+  spec unrecorded = pool.runs()
   for at, ticket in take pool.stop() {
-    invariant exec.start.calls.size == book.outcomes.size + unrecorded - at
+    invariant exec.start.calls.size == book.outcomes.size + unrecorded.size - at
+    invariant every later in at..unrecorded.size { book.running.has(unrecorded[later]) }
+    invariant are_judged(book.outcomes, limits.time_limit)
 
     book.record(ticket, :aborted)
   }
