@@ -17,12 +17,18 @@ pub spec fn says(output: [u8], word: [u8]) -> Bool {
   output == word or output == word + ['\n'] or output == word + ['\r', '\n']
 }
 
+// Whether the run couldn't be started or was stopped early, which says nothing about the size.
+pub spec fn was_aborted(status: exec.ExitStatus) -> Bool {
+  status is :not_runnable | :failed(_) | :canceled
+}
+
 // `elapsed` is how long the run was seen to take. A run can end by itself after its limit, if the
 // sweep was too busy to kill it on time, and that's a timeout too.
 pub fn judge(end: exec.RunResult, output: [u8], elapsed: Duration, limit: Duration) -> Outcome {
   spec ended_well = end.status is :exited(0) and end.complete and elapsed <= limit
   claim (result is :lasted) == (ended_well and says(output, "lasted"))
   claim (result is :starved) == (ended_well and says(output, "starved"))
+  claim (result is :aborted) == was_aborted(end.status)
 
   match end.status {
     :not_runnable | :failed(_) | :canceled => :aborted

@@ -4,7 +4,7 @@ import exec
 import system
 import tasks
 import ./ledger { Ticket }
-import ./outcome { Outcome, Output, kept }
+import ./outcome { Outcome, Output, kept, was_aborted }
 import ./plan { Run }
 
 pub type Simulators {
@@ -55,6 +55,11 @@ pub spec fn exited_cleanly(run: Run) -> Bool {
   }
 }
 
+// Whether `children` has reported a process that couldn't be started, or that was stopped early.
+pub spec fn any_was_aborted() -> Bool {
+  any Children<Run>.next returned some(:exited(_, end)) { was_aborted(end.status) }
+}
+
 // How many processes `children` has reported as ended, or as having failed to start.
 pub spec fn exit_count() -> Int {
   Children<Run>.next.calls.count(call => call.result is some(some(:exited(_, _))))
@@ -62,6 +67,10 @@ pub spec fn exit_count() -> Int {
 
 // If the program can't be started, `next_ended` says so.
 pub fn Simulators.launch(edit self, program: Setting, take ticket: Ticket) {
+  claim exec.start.calls.size == 1 and @ticket_count() == (old self).ticket_count() + 1
+  claim every run: Run { @has(run) == ((old self).has(run) or run == old ticket.run) }
+  claim every run: Run { @output_of(run) == (old self).output_of(run) }
+
   run = ticket.run
   running = Running { ticket, started_at: Clock.monotonic(), output: Output.new() }
   if @running.put(run, running) is not none { panic("a run has only one ticket") }
@@ -84,6 +93,8 @@ pub fn Simulators.next_ended(edit self) -> Ended? {
   claim @ticket_count() == (old self).ticket_count() - if result is none { 0 } else { 1 }
   claim exit_count() == if result is none { 0 } else { 1 }
   claim @time_limit == old @time_limit
+  claim if result is some(ended) { (ended.outcome is :aborted) == was_aborted(ended.status) }
+  claim if result is some(ended) and was_aborted(ended.status) { any_was_aborted() }
 
   // Only the run that's returned leaves the pool.
   claim every run: Run {

@@ -1,4 +1,5 @@
 // Runs a plan's simulations, a few at a time.
+import children { Children }
 import exec
 import system
 import tasks
@@ -20,6 +21,12 @@ spec fn are_judged(outcomes: Table, limit: Duration) -> Bool {
     entry is :aborted or is_judgment(entry, each_run, kept(printed_by(each_run)), limit)
   }
 }
+
+spec fn none_aborted(outcomes: Table) -> Bool {
+  every _, entry in outcomes { entry is not :aborted }
+}
+
+spec fn has_cause_to_halt() -> Bool { is_interrupted returned true or simulators.any_was_aborted() }
 
 // The ledger and the pool agree with each other, and with what the processes have done so far.
 spec fn are_in_step(book: Ledger, pool: Simulators, limit: Duration) -> Bool {
@@ -50,6 +57,9 @@ pub fn run(program: Setting, plan: Plan, limits: Limits) -> Sweep {
       and grace == 0s
   }
 
+  // Every process is given the time limit that was asked for.
+  claim before Children<Run>.add(timeout: timeout) { timeout == limits.time_limit }
+
   // The table has as many entries as there were starts, even if the sweep was halted.
   claim result.outcomes.size == exec.start.calls.size
 
@@ -69,10 +79,14 @@ pub fn run(program: Setting, plan: Plan, limits: Limits) -> Sweep {
     }
   }
 
+  // A sweep that wasn't halted aborted nothing. No crash, timeout or bad output ever halts one.
+  claim if result.halt is none { none_aborted(result.outcomes) } else { has_cause_to_halt() }
+
   var book = Ledger.new(plan, limits.max_running), pool = Simulators.new(limits.time_limit)
   var halt: Halt? = none
   while halt is none and not book.is_complete() {
     invariant are_in_step(book, pool, limits.time_limit)
+    invariant if halt is none { none_aborted(book.outcomes) } else { has_cause_to_halt() }
 
     if book.issue() is some(ticket) {
       pool.launch(program, ticket)
@@ -85,12 +99,13 @@ pub fn run(program: Setting, plan: Plan, limits: Limits) -> Sweep {
 
     while pool.next_ended() is some(ended) {
       invariant are_in_step(book, pool, limits.time_limit)
+      invariant if halt is none { none_aborted(book.outcomes) } else { has_cause_to_halt() }
 
       halt = halt else halt_for(ended.status)
       book.record(take ended.ticket, ended.outcome)
     }
 
-    if tasks.is_canceled() { halt = :interrupted }
+    if is_interrupted() { halt = :interrupted }
   }
 
   spec unrecorded = pool.runs()
@@ -98,12 +113,16 @@ pub fn run(program: Setting, plan: Plan, limits: Limits) -> Sweep {
     invariant exec.start.calls.size == book.outcomes.size + unrecorded.size - at
     invariant every later in at..unrecorded.size { book.running.has(unrecorded[later]) }
     invariant are_judged(book.outcomes, limits.time_limit)
+    invariant if halt is none { none_aborted(book.outcomes) }
 
     book.record(ticket, :aborted)
   }
 
   Sweep { outcomes: book.outcomes, halt }
 }
+
+// A claim can name this, though it can't name `tasks.is_canceled`.
+fn is_interrupted() -> Bool { tasks.is_canceled() }
 
 // A failure to start says nothing about the buffer size. Carrying on would rule out good sizes.
 fn halt_for(status: exec.ExitStatus) -> Halt? {
