@@ -2,9 +2,11 @@
 import cli
 import io
 import sockets
-import ./plan { BufferSize, Count, Plan }
+import ./outcome
+import ./plan { BufferSize, Count, Plan, Run }
 import ./report
 import ./selection
+import ./simulators { exited_cleanly, printed_by }
 import ./sweep { Limits, Sweep }
 
 // Runs `SIMULATOR BUFFER SEED` for each buffer size and seed, and recommends the smallest size for
@@ -31,6 +33,19 @@ const exit_output_lost: u8 = 3
 const stop_grace = 15s
 
 fn print_report(swept: Sweep, seeds: Count) -> u8 {
+  spec table_text = report.tabulate(swept.outcomes)
+  spec selected = selection.recommend(swept.outcomes, seeds)
+
+  // A halted sweep prints its table and nothing else, even if a write fails.
+  claim before io.write_stdout(data) { swept.halt is none or data == table_text.bytes }
+  claim if succeeds and swept.halt is not none { io.printed() == table_text.bytes and result == 2 }
+
+  // A finished one follows it with the size that was selected.
+  claim if succeeds and swept.halt is none {
+    io.printed() == table_text.bytes + ['\n'] + report.advise(swept.outcomes, selected).bytes
+      and result == if selected is none { 1 } else { 0 }
+  }
+
   io.write_stdout(report.tabulate(swept.outcomes))
   if swept.halt is some(halt) {
     return io.report(exit_halted, "sweep: {halt}, so no size is recommended")
@@ -41,7 +56,46 @@ fn print_report(swept: Sweep, seeds: Count) -> u8 {
   if recommended is none { exit_no_size } else { 0 }
 }
 
+spec fn Options.asks_for(self, program: Setting, runs: Plan, limits: Limits) -> Bool {
+  program == @simulator.setting()
+    and runs == Plan { from: @from, to: @to, step: @step, seeds: @seeds }
+    and limits == Limits { max_running: @jobs, time_limit: @time_limit }
+}
+
 fn main() -> u8 {
+  // There's one sweep, which is the one that was asked for, and nothing else starts a process.
+  claim never uses programs except [sweep.run]
+  claim sweep.run.calls.size <= 1
+  claim before sweep.run(program, runs, limits) {
+    any cli.read<Options> returned options { options.asks_for(program, runs, limits) }
+  }
+
+  // There's one report, which is of that sweep, for the seeds that were asked for.
+  claim never uses Stdout except [cli.read, cli.report, print_report]
+  claim print_report.calls.size <= 1
+  claim cli.read<Options> failed _ or print_report called
+  claim before print_report(reported, seeds) {
+    any sweep.run returned swept { identical(reported, swept) }
+      and any cli.read<Options> returned options { seeds == options.seeds }
+  }
+
+  // The exit code is the report's, or says that the report was lost.
+  claim every print_report returned exit_code { result == exit_code }
+  claim if print_report failed _ { result == 3 }
+
+  // Nobody is told to use a size outside their range, or one at which any seed's process did
+  // anything but say that it lasted and exit cleanly.
+  claim before report.advise(_, recommended) {
+    if recommended is some(buffer) {
+      any cli.read<Options> returned options {
+        options.from <= buffer <= options.to and every seed in 1..=options.seeds {
+          run = Run { buffer, seed }
+          exited_cleanly(run) and outcome.says(printed_by(run), "lasted")
+        }
+      }
+    }
+  }
+
   options = cli.read<Options>("sweep") catch e { return cli.report(e) }
   runs = Plan { from: options.from, to: options.to, step: options.step, seeds: options.seeds }
   limits = Limits { max_running: options.jobs, time_limit: options.time_limit }

@@ -52,6 +52,14 @@ pub fn tabulate(outcomes: Table) -> Text {
 }
 
 pub fn advise(outcomes: Table, recommended: BufferSize?) -> Text {
+  // The last line names the size, or says that there's none.
+  claim if recommended is some(chosen) {
+    line = "Recommended buffer size: {chosen}\n"
+    result == line or result.ends_with("\n{line}")
+  } else {
+    result == "Recommended buffer size: none\n"
+  }
+
   chosen = recommended else return "Recommended buffer size: none\n"
   advice = "Recommended buffer size: {chosen}\n"
   failed_above = outcomes.filter_map((run, outcome) => {
