@@ -1,7 +1,7 @@
 // Words the table of outcomes and the recommendation.
 import unicode
 import ./outcome { Outcome }
-import ./plan { BufferSize }
+import ./plan { BufferSize, Run }
 import ./selection { Table }
 
 table Column | heading: Str {
@@ -30,18 +30,55 @@ fn describe(outcome: Outcome) -> Text {
   }
 }
 
-// One line for each size, smallest first, whatever order the runs ended in.
+type Entry = MapEntry<Run, Outcome>
+
+// A line of the table, with a count for each column.
+data Row { buffer: BufferSize, counts: List<Int>, first_failure: Entry? }
+
+spec fn count_in(entries: [Entry], buffer: BufferSize, column: Column) -> Int {
+  entries.count(entry => entry.key.buffer == buffer and column_of(entry.value) == column)
+}
+
+fn row_of(buffer: BufferSize, entries: [Entry]) -> Row {
+  claim result.buffer == buffer
+  claim every column: Column {
+    result.counts.get(Int(column)) == entries.count(entry => column_of(entry.value) == column)
+  }
+
+  Row {
+    buffer,
+    counts: Column.all.map(column => entries.count(entry => column_of(entry.value) == column)),
+    first_failure: entries.first_where(entry => entry.value is not :lasted),
+  }
+}
+
+// One row for each size, smallest first, whatever order the runs ended in.
+fn rows_of(outcomes: Table) -> List<Row> {
+  // Every run is counted exactly once: its size has just one row, whose counts are exact.
+  claim every run, _ in outcomes {
+    any row in result { row.buffer == run.buffer }
+  }
+
+  claim every at, row in result {
+    every earlier in 0..at { result[earlier].buffer != row.buffer }
+  }
+
+  claim every row in result {
+    every column: Column {
+      row.counts.get(Int(column)) == count_in(outcomes.entry_list(), row.buffer, column)
+    }
+  }
+
+  entries = outcomes.entry_list().sorted_by(entry => (entry.key.buffer, entry.key.seed))
+  entries.group_by(entry => entry.key.buffer).map((buffer, group) => row_of(buffer, group))
+}
+
 pub fn tabulate(outcomes: Table) -> Text {
   counts = Column.all.map(column => "{column.heading}")
   var lines: List<List<Text>> = [["buffer"] + counts + ["first failure"]]
-  entries = outcomes.entry_list().sorted_by(entry => (entry.key.buffer, entry.key.seed))
-  for row in entries.chunks_by(entry => entry.key.buffer) {
-    var cells: List<Text> = ["{row[0].key.buffer}"]
-    for column in Column.all {
-      cells.push("{row.count(entry => column_of(entry.value) == column)}")
-    }
-
-    if row.first_where(entry => entry.value is not :lasted) is some(failure) {
+  for row in rows_of(outcomes) {
+    var cells: List<Text> = ["{row.buffer}"] + row.counts.map(count => "{count}")
+    if row.first_failure is some(failure) {
       cells.push("seed {failure.key.seed}: {describe(failure.value)}")
     }
 

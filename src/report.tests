@@ -1,5 +1,3 @@
-import ./plan { Run }
-
 fn table_of(runs: [(BufferSize, Int, Outcome)]) -> Table {
   Map.of(runs, ((buffer, seed, outcome)) => (Run { buffer, seed }, outcome))
 }
