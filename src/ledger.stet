@@ -57,9 +57,7 @@ pub fn Ledger.record(edit self, take ticket: Ticket, outcome: Outcome) {
 }
 
 pub fn Ledger.is_complete(self) -> Bool {
-  claim if result {
-    every run: Run { @outcomes.has(run) == @plan.has(run) }
-  }
+  claim result == every run: Run { @outcomes.has(run) == @plan.has(run) }
 
   @next is none and @running.is_empty()
 }
