@@ -32,6 +32,9 @@ pub spec fn Simulators.output_of(self, run: Run) -> [u8] {
   if @running.get(run) is some(running) { running.output.bytes } else { [] }
 }
 
+// Whether a process was started for this run, or failed to start.
+pub spec fn was_launched(run: Run) -> Bool { Children<Run>.add(key: run) called }
+
 // All that `children` has reported this run's process to have printed.
 pub spec fn printed_by(run: Run) -> [u8] {
   Children<Run>.next.calls.flat_map(call => {
@@ -69,6 +72,7 @@ pub spec fn exit_count() -> Int {
 pub fn Simulators.launch(edit self, program: Setting, take ticket: Ticket) {
   claim exec.start.calls.size == 1 and @ticket_count() == (old self).ticket_count() + 1
   claim every run: Run { @has(run) == ((old self).has(run) or run == old ticket.run) }
+  claim every run: Run { was_launched(run) == (run == old ticket.run) }
   claim every run: Run { @output_of(run) == (old self).output_of(run) }
 
   run = ticket.run

@@ -7,7 +7,7 @@ import ./ledger { Ledger }
 import ./outcome { kept, says }
 import ./plan { Count, Plan, Run }
 import ./selection { Table }
-import ./simulators { Ended, Simulators, exited_cleanly, is_judgment, printed_by }
+import ./simulators { Ended, Simulators, exited_cleanly, is_judgment, printed_by, was_launched }
 
 pub data Limits { max_running: Count, time_limit: Duration }
 
@@ -27,6 +27,12 @@ spec fn none_aborted(outcomes: Table) -> Bool {
 }
 
 spec fn has_cause_to_halt() -> Bool { is_interrupted returned true or simulators.any_was_aborted() }
+
+spec fn holds_launched_runs(book: Ledger) -> Bool {
+  every each_run: Run {
+    was_launched(each_run) == (book.outcomes.has(each_run) or book.running.has(each_run))
+  }
+}
 
 // The ledger and the pool agree with each other, and with what the processes have done so far.
 spec fn are_in_step(book: Ledger, pool: Simulators, limit: Duration) -> Bool {
@@ -60,8 +66,9 @@ pub fn run(program: Setting, plan: Plan, limits: Limits) -> Sweep {
   // Every process is given the time limit that was asked for.
   claim before Children<Run>.add(timeout: timeout) { timeout == limits.time_limit }
 
-  // The table has as many entries as there were starts, even if the sweep was halted.
+  // The table has one entry for each run that was launched, even if the sweep was halted.
   claim result.outcomes.size == exec.start.calls.size
+  claim every each_run: Run { result.outcomes.has(each_run) == was_launched(each_run) }
 
   // A sweep that wasn't halted has an outcome for each run of the plan, and for no other.
   claim if result.halt is none {
@@ -86,6 +93,7 @@ pub fn run(program: Setting, plan: Plan, limits: Limits) -> Sweep {
   var halt: Halt? = none
   while halt is none and not book.is_complete() {
     invariant are_in_step(book, pool, limits.time_limit)
+    invariant holds_launched_runs(book)
     invariant if halt is none { none_aborted(book.outcomes) } else { has_cause_to_halt() }
 
     if book.issue() is some(ticket) {
@@ -99,6 +107,7 @@ pub fn run(program: Setting, plan: Plan, limits: Limits) -> Sweep {
 
     while pool.next_ended() is some(ended) {
       invariant are_in_step(book, pool, limits.time_limit)
+      invariant holds_launched_runs(book)
       invariant if halt is none { none_aborted(book.outcomes) } else { has_cause_to_halt() }
 
       halt = halt else halt_for(ended.status)
@@ -111,7 +120,9 @@ pub fn run(program: Setting, plan: Plan, limits: Limits) -> Sweep {
   spec unrecorded = pool.runs()
   for at, ticket in take pool.stop() {
     invariant exec.start.calls.size == book.outcomes.size + unrecorded.size - at
+    invariant book.running.size == unrecorded.size - at
     invariant every later in at..unrecorded.size { book.running.has(unrecorded[later]) }
+    invariant holds_launched_runs(book)
     invariant are_judged(book.outcomes, limits.time_limit)
     invariant if halt is none { none_aborted(book.outcomes) }
 
