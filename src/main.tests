@@ -149,6 +149,14 @@ test "each run has the whole time limit, however long it waited for a slot" with
   })
 }
 
+test "a run that times out gets no grace period" with scenarios {
+  with_tool(() => {
+    Exec.register("cell", Script { steps: [:sleep(1h)], ignores_signals: true })
+    process = start_command("cell --from 1 --to 1 --seeds 1 --time-limit 5s")
+    expect process.wait_for_exit(5s + 100ms) == 1
+  })
+}
+
 test "a slot is refilled as soon as it's free, and no sooner" with scenarios {
   with_tool(() => {
     Exec.register("cell", Script { steps: [:sleep(10s), :stdout("lasted\n")] })

@@ -13,3 +13,16 @@ done
 
 [ "$expected" != 10 ] || { echo "the smallest size should have starved"; exit 1; }
 grep -qx "Recommended buffer size: $expected" out || { cat out; exit 1; }
+
+# This is the README's example. Seeds that all gave the same night would pass the checks above.
+cat > example <<'END'
+buffer  lasted  starved  crashed  timed out  unreadable  aborted  first failure
+    20       8       12        0          0           0        0  seed 1: starved
+    30      14        6        0          0           0        0  seed 1: starved
+    40      19        1        0          0           0        0  seed 13: starved
+    50      20        0        0          0           0        0
+    60      20        0        0          0           0        0
+
+Recommended buffer size: 50
+END
+grep -v '^ *10 ' out | diff example -
