@@ -63,8 +63,19 @@ pub fn run(program: Setting, plan: Plan, limits: Limits) -> Sweep {
       and grace == 0s
   }
 
+  // No run is recorded until it has ended, or all the processes have been stopped.
+  claim before Ledger.record {
+    Ledger.record.calls.size < simulators.exit_count() or Children<Run>.stop_all returned _
+  }
+
   // Every process is given the time limit that was asked for.
   claim before Children<Run>.add(timeout: timeout) { timeout == limits.time_limit }
+
+  // The processes are looked at between starts. Otherwise, during a long burst of them, a run could
+  // end in time and be seen too late.
+  claim before exec.start(_, _) {
+    after exec.start returned _ { Children<Run>.wait called }
+  }
 
   // The table has one entry for each run that was launched, even if the sweep was halted.
   claim result.outcomes.size == exec.start.calls.size
