@@ -33,6 +33,10 @@ pub fn Ledger.new(plan: Plan, max_running: Count) -> Ledger {
 pub fn Ledger.issue(edit self) -> Ticket? {
   claim (result is none) == (old @next is none or old @running.size == @max_running)
   claim identical(@outcomes, old @outcomes)
+  claim @running.size == old @running.size + if result is none { 0 } else { 1 }
+  claim every run: Run {
+    @running.has(run) == ((old @running).has(run) or result?.run == run)
+  }
 
   if @running.size == @max_running { return none }
   run = try @next
@@ -49,6 +53,11 @@ pub fn Ledger.record(edit self, take ticket: Ticket, outcome: Outcome) {
   claim @outcomes.size == old @outcomes.size + 1
   claim every run: Run {
     @outcomes.get(run) == if run == old ticket.run { outcome } else { (old @outcomes).get(run) }
+  }
+
+  claim @running.size == old @running.size - 1
+  claim every run: Run {
+    @running.has(run) == ((old @running).has(run) and run != old ticket.run)
   }
 
   Ticket { run } = take ticket

@@ -128,19 +128,29 @@ pub fn run(program: Setting, plan: Plan, limits: Limits) -> Sweep {
     if is_interrupted() { halt = :interrupted }
   }
 
-  spec unrecorded = pool.runs()
+  abort_running(edit book, pool)
+  Sweep { outcomes: book.outcomes, halt }
+}
+
+fn abort_running(edit book: Ledger, take pool: Simulators) {
+  proved require every each_run: Run { pool.has(each_run) == book.running.has(each_run) }
+  claim book.outcomes.size == old book.outcomes.size + (old pool).ticket_count()
+  claim every each_run: Run {
+    book.outcomes.get(each_run)
+      == if (old pool).has(each_run) { :aborted } else { (old book).outcomes.get(each_run) }
+  }
+
+  spec runs = pool.runs()
   for at, ticket in take pool.stop() {
-    invariant exec.start.calls.size == book.outcomes.size + unrecorded.size - at
-    invariant book.running.size == unrecorded.size - at
-    invariant every later in at..unrecorded.size { book.running.has(unrecorded[later]) }
-    invariant holds_launched_runs(book)
-    invariant are_judged(book.outcomes, limits.time_limit)
-    invariant if halt is none { none_aborted(book.outcomes) }
+    invariant book.outcomes.size == old book.outcomes.size + at
+    invariant every later in at..runs.size { book.running.has(runs[later]) }
+    invariant every each_run: Run {
+      book.outcomes.get(each_run)
+        == if runs[..at].has(each_run) { :aborted } else { (old book).outcomes.get(each_run) }
+    }
 
     book.record(ticket, :aborted)
   }
-
-  Sweep { outcomes: book.outcomes, halt }
 }
 
 // A claim can name this, though it can't name `tasks.is_canceled`.
