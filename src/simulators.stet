@@ -51,6 +51,10 @@ pub spec fn is_judgment(verdict: Outcome, run: Run, output: [u8], limit: Duratio
   }
 }
 
+pub spec fn has_ended(run: Run) -> Bool {
+  any Children<Run>.next returned some(:exited(source, _)) { source == run }
+}
+
 // Whether this run's own process exited with 0, and left nothing behind.
 pub spec fn exited_cleanly(run: Run) -> Bool {
   any Children<Run>.next returned some(:exited(source, end)) {

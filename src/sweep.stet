@@ -64,8 +64,8 @@ pub fn run(program: Setting, plan: Plan, limits: Limits) -> Sweep {
   }
 
   // No run is recorded until it has ended, or all the processes have been stopped.
-  claim before Ledger.record {
-    Ledger.record.calls.size < simulators.exit_count() or Children<Run>.stop_all returned _
+  claim before Ledger.record(_, ticket, _) {
+    simulators.has_ended(ticket.run) or Children<Run>.stop_all returned _
   }
 
   // Every process is given the time limit that was asked for.
