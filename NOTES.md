@@ -1,6 +1,9 @@
 # Notes
 
 ## Open questions
+- **What about a process that can't be killed,** such as one that's stuck on a dead disk or runs
+  under sudo? Stet gives up on it within 10 seconds and says so on standard error, but reports the
+  run as ended. So its slot is refilled while it's still there, which is an exception to rule 4.
 - **Should a size be recommended when a larger one failed?** SPEC.md asks for the smallest size for
   which every seed passed, so it is. The report warns of the larger size.
 - **Should a sweep that was cut short recommend anything?** SPEC.md doesn't say. It doesn't, since

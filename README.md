@@ -37,20 +37,48 @@ seconds. The feeder adds one every 50 seconds, but jams about once an hour, for 
 Those figures are made up, and are at the top of src/cell/shift.stet.
 
 ## What's proved
+**The answer**
 - For any table of outcomes, the size that's selected is the smallest for which every seed passed,
   and none is selected only if there's no such size. A missing seed isn't a pass.
-- A run is judged a pass exactly when it exited with 0 within its time limit, left no process behind,
-  and printed just the line `lasted`. Gathering those facts is only tested.
-- The runs that have been launched and aren't yet in the table never number more than the limit.
-- The table has as many entries as runs were launched, even after Ctrl-C. No run is in it twice, and
-  no entry is ever changed.
-- A sweep that finishes has an entry for every seed at every size in the range, and no others.
+- There's one sweep and one report, for the options as they were read. Unless a write fails, a
+  finished sweep's last line names the size that was selected for those seeds, or says "none". The
+  exit code is then 0 or 1 to match, unless a signal ends the sweep.
+- A recommended size is in the range, and each seed's process at that size exited with 0, left no
+  process behind, and printed just the line `lasted`.
+- A halted sweep prints nothing but its table on standard output, so it recommends nothing.
 
-The compiler also refuses any code that drops a run's ticket without recording an outcome. That the
-ticket belongs to a run in progress is checked on every call.
+**The table**
+- A run is judged a pass exactly when it exited with 0 within its time limit, left no process
+  behind, and printed just the line `lasted`. Measuring its time is only tested.
+- A run's entry is the judgment of its own exit and its own output, or else aborted. A sweep that
+  finishes has none aborted.
+- Each run that was launched has one entry, even after Ctrl-C, and no other run has. No entry is
+  ever changed. The rows that are made from the entries count each exactly once.
+- A sweep that finishes has an entry for every seed at every size in the range, and no others.
+- A sweep halts only if it's interrupted or a run can't be started. A crash, a timeout or unreadable
+  output never halts it.
+
+**The processes**
+- A run starts only while fewer than `--jobs` runs have been started and not yet reported as ended.
+  Each is started as a process tree, with the time limit that was asked for.
+- A run is entered only after it was reported as ended, or after the call that stops them all.
+
+The compiler also refuses any code that drops a run's ticket without recording an outcome.
+
+## Where the proofs stop
+- They take the word of Stet's `exec` and `children` libraries for what a process printed, how it
+  ended, and that a tree has ended only once all that it started is gone. The exception to that is
+  a process that can't be killed (see NOTES.md).
+- They don't show that a sweep ends, or that it doesn't panic. These are checked at run time, and
+  would end it with no table: that no run has two tickets or two processes at once, and that all
+  that `children` reports is the standard output or the end of a run in progress.
 
 ## What's only tested
-- Handling the processes: passing each its size and seed, timing it, matching its output to its run,
-  killing it and all that it started, and recording it only once it's gone.
-- Reading the options, printing the table and the recommendation, and the exit codes.
+- What a simulator gets: its size and seed, the sweep's folder and environment, and no input.
+- Timing a run, killing it at its limit, and that all that it started is gone before the next run
+  takes its slot. Also that a free slot is refilled at once.
+- Which signals halt the sweep, and that it then ends by that signal.
+- Telling a crash, a timeout and unreadable output apart, and which column counts each outcome.
+- Turning the rows into text, their order, the first failure, and the warning about a larger size.
+- Reading the options, their defaults, and the exit code for a bad one.
 - The cell simulator.
