@@ -59,8 +59,7 @@ pub fn run(program: Setting, plan: Plan, limits: Limits) -> Sweep {
   // once all that it started is gone.
   claim before exec.start(_, options) {
     exec.start.calls.size - simulators.exit_count() < limits.max_running
-      and options.group is :tree(grace)
-      and grace == 0s
+      and options.group is :tree(_)
   }
 
   // No run is recorded until it has ended, or all the processes have been stopped.
@@ -68,8 +67,16 @@ pub fn run(program: Setting, plan: Plan, limits: Limits) -> Sweep {
     simulators.has_ended(ticket.run) or Children<Run>.stop_all returned _
   }
 
-  // Every process is given the time limit that was asked for.
+  // Every run is given the time limit that was asked for. Until then, nothing that it started is
+  // killed, except by the call that stops them all.
   claim before Children<Run>.add(timeout: timeout) { timeout == limits.time_limit }
+  claim before exec.start(_, options) {
+    options.group is :tree(helper_time) and helper_time >= limits.time_limit
+  }
+
+  claim never uses Children.set_time_limit
+  claim never uses Children.stop except [Children.wait, Children.stop_all]
+  claim never uses exec.Exec.signal except [Children.add, Children.wait, Children.stop_all]
 
   // The processes are looked at between starts. Otherwise, during a long burst of them, a run could
   // end in time and be seen too late.
