@@ -25,7 +25,8 @@
 - The time limit is by the clock, from a run's launch until the sweep sees it end. So runs time out
   if the sweep is suspended for longer than that.
 - A run that times out is killed at once, with every process that it started.
-- A run that exits and leaves a process behind is unreadable, and that process is killed.
+- A run lasts until every process that it started has ended. So one that leaves a process running
+  for good keeps its slot until the time limit, and has timed out, however the simulator exited.
 - A verdict is in lower case with no spaces, and may end with LF, CR LF or nothing.
 - A simulator gets the sweep's folder and environment, and no input. A name without a slash is
   looked up in PATH. Stet holds back its own variables, whose names begin with `STET_`.

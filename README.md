@@ -44,12 +44,12 @@ Those figures are made up, and are at the top of src/cell/shift.stet.
   finished sweep's last line names the size that was selected for those seeds, or says "none". The
   exit code is then 0 or 1 to match, unless a signal ends the sweep.
 - A recommended size is in the range, and each seed's process at that size exited with 0, left no
-  process behind, and printed just the line `lasted`.
+  process that had to be killed, and printed just the line `lasted`.
 - A halted sweep prints nothing but its table on standard output, so it recommends nothing.
 
 **The table**
 - A run is judged a pass exactly when it exited with 0 within its time limit, left no process
-  behind, and printed just the line `lasted`. Measuring its time is only tested.
+  that had to be killed, and printed just the line `lasted`. Measuring its time is only tested.
 - A run's entry is the judgment of its own exit and its own output, or else aborted. A sweep that
   finishes has none aborted.
 - Each run that was launched has one entry, even after Ctrl-C, and no other run has. No entry is
@@ -60,7 +60,8 @@ Those figures are made up, and are at the top of src/cell/shift.stet.
 
 **The processes**
 - A run starts only while fewer than `--jobs` runs have been started and not yet reported as ended.
-  Each is started as a process tree, with the time limit that was asked for.
+  Each is started as a process tree, with the time limit that was asked for. The processes that it
+  starts are given that long too.
 - A run is entered only after it was reported as ended, or after the call that stops them all.
 
 The compiler also refuses any code that drops a run's ticket without recording an outcome.

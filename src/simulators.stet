@@ -84,8 +84,9 @@ pub fn Simulators.launch(edit self, program: Setting, take ticket: Ticket) {
   if @running.put(run, running) is not none { panic("a run has only one ticket") }
 
   // In a tree, a run hasn't ended until all that it started is gone. So a wrapper script that times
-  // out can't leave its simulation running beside the next one.
-  options = exec.Start { output: :pipe, error: :inherit, group: :tree(0s) }
+  // out can't leave its simulation running beside the next one. A helper such as `tee` ends just
+  // after the simulator does, so only the run's own time limit cuts one short.
+  options = exec.Start { output: :pipe, error: :inherit, group: :tree(@time_limit) }
   started = exec.start("{program} {run.buffer} {run.seed}", options)
   if not @processes.add(run, started, @time_limit) { panic("a run has only one process") }
 }

@@ -2,7 +2,7 @@
 # Checks that all that a run started is gone before the next run takes its slot.
 set -eu
 
-# Each run first looks for the earlier runs' processes. Size 1 then times out and size 2 exits. Both
+# Each run first looks for the earlier runs' processes. Size 1 then hangs and size 2 exits. Both
 # leave two that ignore SIGTERM, and one of those is in a session of its own, as a daemon would be.
 cat > untidy <<'END'
 #!/bin/sh
@@ -27,7 +27,7 @@ chmod +x untidy
 cat > expected <<'END'
 buffer  lasted  starved  crashed  timed out  unreadable  aborted  first failure
      1       0        0        0          1           0        0  seed 1: timed out
-     2       0        0        0          0           1        0  seed 1: unreadable
+     2       0        0        0          1           0        0  seed 1: timed out
      3       1        0        0          0           0        0
 
 Recommended buffer size: 3

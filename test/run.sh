@@ -46,7 +46,7 @@ buffer  lasted  starved  crashed  timed out  unreadable  aborted  first failure
      3       0        0        0          1           0        0  seed 1: timed out
      4       0        0        0          1           0        0  seed 1: timed out
      5       0        0        0          0           1        0  seed 1: unreadable
-     6       0        0        0          0           1        0  seed 1: unreadable
+     6       0        0        0          1           0        0  seed 1: timed out
      7       1        0        0          0           0        0
 
 Recommended buffer size: 7
