@@ -1,0 +1,45 @@
+#!/bin/sh
+# Checks that a process that outlives its run still counts toward --jobs.
+set -eu
+
+# Size 1 starts a process, and size 2 looks for it. Stet's watcher is the simulator's parent, so with
+# that killed, as by a machine that's out of memory, nothing stops the process.
+cat > survivor <<'END'
+#!/bin/sh
+if [ "$1" -eq 1 ]; then
+  sleep "$LIFETIME" > /dev/null &
+  echo $! > survivor.pid
+  if [ "$FATE" = unwatched ]; then kill -KILL $PPID; fi
+  wait
+fi
+
+if grep -qs '^State:.[^Z]' "/proc/$(cat survivor.pid)/status"; then touch overlapped; fi
+echo lasted
+END
+chmod +x survivor
+
+# Sweeps the two sizes one at a time, and checks that the second waited and then lasted.
+expect_to_wait() {
+  FATE=$1 LIFETIME=$2 "$PROGRAM" ./survivor --from 1 --to 2 --seeds 1 --time-limit 3s -j 1 > out
+  [ ! -e overlapped ] || { echo "a run started beside the $1 process"; exit 1; }
+  grep -qx "Recommended buffer size: 2" out || { cat out; exit 1; }
+  rm survivor.pid
+}
+
+expect_to_wait unwatched 2
+
+# A debugger can hold a process that's been killed, as a dead disk does. This one does for 6 seconds.
+cat > hold.py <<'END'
+import ctypes, os, sys, time
+
+PTRACE_SEIZE, PTRACE_O_TRACEEXIT = 0x4206, 0x40
+pid = int(open("survivor.pid").read())
+if ctypes.CDLL(None).ptrace(PTRACE_SEIZE, pid, None, ctypes.c_void_p(PTRACE_O_TRACEEXIT)) != 0:
+    open(os.environ["SKIP_FILE"], "w").write("this machine doesn't allow ptrace")
+    sys.exit()
+time.sleep(6)
+END
+command -v python3 > /dev/null || { echo "python3 isn't installed" > "$SKIP_FILE"; exit 0; }
+timeout 30 sh -c 'until [ -s survivor.pid ]; do sleep 0.1; done; exec python3 hold.py' &
+expect_to_wait unkillable 60
+wait $!
