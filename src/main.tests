@@ -1,5 +1,5 @@
 // These tests run the real main on a simulated machine, with fake simulators.
-import exec { Script }
+import exec { Orphan, Script }
 import unix { SignalKind }
 import server/scenarios { CommandResult, run_command, start_command, wait }
 
@@ -241,5 +241,31 @@ test "whatever fails, a size that starves is never recommended" with scenarios {
       )
       expect swept.stdout.ends_with("Recommended buffer size: 11\n")
     }
+  })
+}
+
+type StrayCount = Int where 0 <= it <= 8
+
+fn strays_of(count: Size) -> List<Orphan> {
+  List.filled_by(count, index => Orphan { pid: 9000 + index, is_running: true })
+}
+
+test "whatever outlives its run keeps a slot until it's gone" (jobs: Jobs, strays: StrayCount)
+    with scenarios {
+  with_tool(() => {
+    Exec.register("cell", Script { steps: [:sleep(10s), :stdout("lasted\n")] })
+    process = start_command("cell --from 1 --to 1 --seeds 21 --time-limit 1m -j {jobs}")
+    wait(5s)
+    Exec.orphans = strays_of(strays)
+
+    // The first runs end at 10s, and only the slots that the strays leave free are refilled.
+    wait(10s)
+    refilled = max(jobs - strays, 0)
+    expect Exec.calls.size == jobs + refilled
+
+    for edit stray in Exec.orphans { stray.is_running = false }
+    wait(9s)
+    expect Exec.calls.size == jobs + refilled + jobs
+    expect process.wait_for_exit(5m) == 0
   })
 }
