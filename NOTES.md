@@ -1,9 +1,6 @@
 # Notes
 
 ## Open questions
-- **What about a process that can't be killed,** such as one that's stuck on a dead disk or runs
-  under sudo? Stet gives up on it within 10 seconds and says so on standard error, but reports the
-  run as ended. So its slot is refilled while it's still there, which is an exception to rule 4.
 - **Should a size be recommended when a larger one failed?** SPEC.md asks for the smallest size for
   which every seed passed, so it is. The report warns of the larger size.
 - **Should a sweep that was cut short recommend anything?** SPEC.md doesn't say. It doesn't, since
@@ -25,6 +22,11 @@
 - The time limit is by the clock, from a run's launch until the sweep sees it end. So runs time out
   if the sweep is suspended for longer than that.
 - A run that times out is killed at once, with every process that it started.
+- A *stray* is a process that outlives its run, because it can't be killed or because Stet's watcher
+  of that run was killed. The sweep leaves it alone, and it takes up a slot until it's gone. If
+  strays hold every slot for 10 seconds while runs are waiting, the sweep halts.
+- Any other process that the sweep adopts, as it may when it's a container's first process, counts
+  as a stray too. Children that it had from the start don't. Strays can only be seen on Linux.
 - A run lasts until every process that it started has ended. So one that leaves a process running
   for good keeps its slot until the time limit, and has timed out, however the simulator exited.
 - A verdict is in lower case with no spaces, and may end with LF, CR LF or nothing.

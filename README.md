@@ -21,8 +21,8 @@ smallest size for which every seed lasted the shift.
 the time limit is for each run. Ctrl-C prints the table so far, with the runs that it killed as
 aborted.
 
-The exit code is 0 if a size is recommended, 1 if none qualifies, 2 for a bad option or a simulator
-that can't be started, and 3 if the report couldn't be written.
+The exit code is 0 if a size is recommended, 1 if none qualifies, 2 for a bad option or a sweep that
+had to halt, as when the simulator can't be started, and 3 if the report couldn't be written.
 
 ## The simulator
 Any program will do that's run as `SIMULATOR BUFFER SEED`, prints just the line `lasted` or
@@ -55,29 +55,31 @@ Those figures are made up, and are at the top of src/cell/shift.stet.
 - Each run that was launched has one entry, even after Ctrl-C, and no other run has. No entry is
   ever changed. The rows that are made from the entries count each exactly once.
 - A sweep that finishes has an entry for every seed at every size in the range, and no others.
-- A sweep halts only if it's interrupted or a run can't be started. A crash, a timeout or unreadable
-  output never halts it.
+- A sweep halts only if it's interrupted, a run can't be started, or the strays (see NOTES.md) take
+  every slot or can't be counted. A crash, a timeout or unreadable output never halts it by itself.
 
 **The processes**
-- A run starts only while fewer than `--jobs` runs have been started and not yet reported as ended.
-  Each is started as a process tree, with the time limit that was asked for. The processes that it
-  starts are given that long too.
+- A run starts only while the runs that haven't been reported as ended, together with the strays
+  that were counted since the last one ended, number fewer than `--jobs`. Finding the strays is only
+  tested.
+- Each run is started as a process tree, with the time limit that was asked for. The processes that
+  it starts are given that long too.
 - A run is entered only after it was reported as ended, or after the call that stops them all.
 
 The compiler also refuses any code that drops a run's ticket without recording an outcome.
 
 ## Where the proofs stop
 - They take the word of Stet's `exec` and `children` libraries for what a process printed, how it
-  ended, and that a tree has ended only once all that it started is gone. The exception to that is
-  a process that can't be killed (see NOTES.md).
+  ended, and that once a tree has ended, all that it started is gone or is a stray.
 - They don't show that a sweep ends, or that it doesn't panic. These are checked at run time, and
-  would end it with no table: that no run has two tickets or two processes at once, and that all
-  that `children` reports is the standard output or the end of a run in progress.
+  would end it with no table: that no run has two tickets or two processes at once, that a free slot
+  has a ticket, and that all that `children` reports is the standard output or the end of a run in
+  progress.
 
 ## What's only tested
 - What a simulator gets: its size and seed, the sweep's folder and environment, and no input.
 - Timing a run, killing it at its limit, and that all that it started is gone before the next run
-  takes its slot. Also that a free slot is refilled at once.
+  takes its slot. Also that a free slot is refilled at once, and the wait for strays.
 - Which signals halt the sweep, and that it then ends by that signal.
 - Telling a crash, a timeout and unreadable output apart, and which column counts each outcome.
 - Turning the rows into text, their order, the first failure, and the warning about a larger size.

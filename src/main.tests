@@ -269,3 +269,59 @@ test "whatever outlives its run keeps a slot until it's gone" (jobs: Jobs, stray
     expect process.wait_for_exit(5m) == 0
   })
 }
+
+test "strays that hold every slot for 10 seconds halt the sweep" with scenarios {
+  with_tool(() => {
+    Exec.register("cell", says("lasted"))
+    process = start_command("cell --from 10 --to 11 --seeds 2 --time-limit 5s -j 2")
+    wait(500ms)
+    Exec.orphans = strays_of(2)
+    wait(10s)
+    expect process.stdout() == ""
+    expect process.wait_for_exit(1s) == 2
+    expect process.stdout()
+      == heading + "    10       2        0        0          0           0        0\n"
+    expect process.stderr()
+      == "sweep: every slot is taken by a process that outlived its run, so no size is recommended\n"
+  })
+}
+
+test "a signal ends the wait for strays" with scenarios {
+  with_tool(() => {
+    Exec.register("cell", says("lasted"))
+    process = start_command("cell --from 10 --to 11 --seeds 1 --time-limit 5s -j 1")
+    wait(500ms)
+    Exec.orphans = strays_of(1)
+    wait(2s)
+    process.signal(:int)
+    expect process.wait_for_exit(1s) == 130
+    expect process.stderr() == "sweep: the sweep was interrupted, so no size is recommended\n"
+  })
+}
+
+test "a stray doesn't hold up a sweep that has nothing left to start" with scenarios {
+  with_tool(() => {
+    Exec.register("cell", says("lasted"))
+    process = start_command("cell --from 10 --to 10 --seeds 1 --time-limit 5s -j 1")
+    wait(500ms)
+    Exec.orphans = strays_of(1)
+    expect process.wait_for_exit(1s) == 0
+  })
+}
+
+test "nothing starts if the strays can't be counted, unless the system never could" with scenarios {
+  with_tool(() => {
+    Exec.register("cell", says("lasted"))
+    command = "cell --from 10 --to 10 --seeds 1 --time-limit 5s"
+    Exec.adopted.answer_next(:failed(:too_many))
+    expect run_command(command).exit_code == 2
+
+    Exec.adopted.answer_next(:ok([]))
+    Exec.adopted.answer_next(:failed(:too_many))
+    expect run_command(command).exit_code == 2
+    expect Exec.calls.is_empty()
+
+    Exec.adopt_orphans.answer_next(:failed(:unsupported))
+    expect run_command(command).exit_code == 0
+  })
+}

@@ -46,9 +46,24 @@ pub spec fn printed_by(run: Run) -> [u8] {
 // It doesn't say that the run was timed correctly.
 pub spec fn is_judgment(verdict: Outcome, run: Run, output: [u8], limit: Duration) -> Bool {
   any Children<Run>.next returned some(:exited(source, end)) {
-    source == run
-      and any elapsed: Duration { verdict == outcome.judge(end, output, elapsed, limit) }
+    source == run and is_verdict_on(verdict, end, output, limit)
   }
+}
+
+// The sweep's proof is far quicker if it doesn't look inside `judge`.
+spec fn is_verdict_on(
+  verdict: Outcome,
+  end: exec.RunResult,
+  output: [u8],
+  limit: Duration,
+) -> Bool {
+  opaque
+
+  claim if result and verdict is :lasted {
+    end.status is :exited(0) and end.complete and outcome.says(output, "lasted")
+  }
+
+  any elapsed: Duration { verdict == outcome.judge(end, output, elapsed, limit) }
 }
 
 pub spec fn has_ended(run: Run) -> Bool {

@@ -8,13 +8,20 @@ import ./outcome { kept, says }
 import ./plan { Count, Plan, Run }
 import ./selection { Table }
 import ./simulators { Ended, Simulators, exited_cleanly, is_judgment, printed_by, was_launched }
+import ./strays { Strays }
 
 pub data Limits { max_running: Count, time_limit: Duration }
 
 // Why a sweep ended early.
-pub type Halt = interrupted | not_runnable | cannot_start(system.FsError)
+pub type Halt = interrupted | not_runnable | cannot_start(system.FsError) | no_free_slot
 
 pub data Sweep { outcomes: Table, halt: Halt? }
+
+// What the sweep does next.
+type Step = launch | wait | halt(Halt)
+
+// How long strays may hold every slot before the sweep halts. A large process takes a while to die.
+const stray_patience = 10s
 
 spec fn are_judged(outcomes: Table, limit: Duration) -> Bool {
   every each_run, entry in outcomes {
@@ -26,7 +33,16 @@ spec fn none_aborted(outcomes: Table) -> Bool {
   every _, entry in outcomes { entry is not :aborted }
 }
 
-spec fn has_cause_to_halt() -> Bool { is_interrupted returned true or simulators.any_was_aborted() }
+spec fn is_blocked_by_strays(max_running: Count) -> Bool {
+  Strays.count failed _ or any Strays.count returned stray_count { stray_count >= max_running }
+}
+
+spec fn has_cause_to_halt(limits: Limits) -> Bool {
+  is_interrupted returned true
+    or simulators.any_was_aborted()
+    or Strays.watch failed _
+    or is_blocked_by_strays(limits.max_running)
+}
 
 spec fn holds_launched_runs(book: Ledger) -> Bool {
   every each_run: Run {
@@ -45,7 +61,6 @@ spec fn are_in_step(book: Ledger, pool: Simulators, limit: Duration) -> Bool {
     and every each_run: Run {
       book.outcomes.has(each_run) or pool.output_of(each_run) == kept(printed_by(each_run))
     }
-    and are_judged(book.outcomes, limit)
 }
 
 // If the task is canceled, this kills the runs that are going, and records them as aborted.
@@ -60,6 +75,16 @@ pub fn run(program: Setting, plan: Plan, limits: Limits) -> Sweep {
   claim before exec.start(_, options) {
     exec.start.calls.size - simulators.exit_count() < limits.max_running
       and options.group is :tree(_)
+  }
+
+  // Nor do those together with the strays, which are counted afresh after any run has ended.
+  claim before exec.start(_, _) {
+    last Strays.count returned stray_count
+      and exec.start.calls.size - simulators.exit_count() + stray_count < limits.max_running
+  }
+
+  claim before exec.start(_, _) {
+    after Children<Run>.next returned some(:exited(_, _)) { Strays.count called }
   }
 
   // No run is recorded until it has ended, or all the processes have been stopped.
@@ -104,29 +129,37 @@ pub fn run(program: Setting, plan: Plan, limits: Limits) -> Sweep {
     }
   }
 
-  // A sweep that wasn't halted aborted nothing. No crash, timeout or bad output ever halts one.
-  claim if result.halt is none { none_aborted(result.outcomes) } else { has_cause_to_halt() }
+  // A sweep that wasn't halted aborted nothing. No crash, timeout or bad output itself halts one.
+  claim if result.halt is none { none_aborted(result.outcomes) } else { has_cause_to_halt(limits) }
+
+  strays = Strays.watch() catch cause {
+    return Sweep { outcomes: Table(), halt: :cannot_start(cause) }
+  }
 
   var book = Ledger.new(plan, limits.max_running), pool = Simulators.new(limits.time_limit)
   var halt: Halt? = none
   while halt is none and not book.is_complete() {
     invariant are_in_step(book, pool, limits.time_limit)
     invariant holds_launched_runs(book)
-    invariant if halt is none { none_aborted(book.outcomes) } else { has_cause_to_halt() }
+    invariant are_judged(book.outcomes, limits.time_limit)
+    invariant if halt is none { none_aborted(book.outcomes) } else { has_cause_to_halt(limits) }
 
-    if book.issue() is some(ticket) {
-      pool.launch(program, ticket)
+    match next_step(book, strays) {
+      :launch => {
+        pool.launch(program, book.issue() else panic("a run is waiting, and a slot is free"))
 
-      // Each start takes a moment. Polling between them keeps the earlier runs' times accurate.
-      pool.poll()
-    } else {
-      pool.wait()
+        // Each start takes a moment. Polling between them keeps the earlier runs' times accurate.
+        pool.poll()
+      }
+      :wait => pool.wait()
+      :halt(reason) => halt = reason
     }
 
     while pool.next_ended() is some(ended) {
       invariant are_in_step(book, pool, limits.time_limit)
       invariant holds_launched_runs(book)
-      invariant if halt is none { none_aborted(book.outcomes) } else { has_cause_to_halt() }
+      invariant are_judged(book.outcomes, limits.time_limit)
+      invariant if halt is none { none_aborted(book.outcomes) } else { has_cause_to_halt(limits) }
 
       halt = halt else halt_for(ended.status)
       book.record(take ended.ticket, ended.outcome)
@@ -137,6 +170,29 @@ pub fn run(program: Setting, plan: Plan, limits: Limits) -> Sweep {
 
   abort_running(edit book, pool)
   Sweep { outcomes: book.outcomes, halt }
+}
+
+// Each stray takes up a slot, since it may be a simulation.
+fn next_step(book: Ledger, strays: Strays) -> Step {
+  claim if result is :launch {
+    last Strays.count returned stray_count and book.running.size + stray_count < book.max_running
+  }
+
+  claim if result is :halt(_) { is_blocked_by_strays(book.max_running) }
+
+  free_slots = book.max_running - book.running.size
+  if book.next is none or free_slots == 0 { return :wait }
+
+  // It only waits for strays when there's no run to be timed.
+  is_idle = book.running.is_empty()
+  stray_count = {
+    if is_idle { strays.wait_for_fewer_than(free_slots, stray_patience) }
+    strays.count()
+  } catch cause {
+    return :halt(:cannot_start(cause))
+  }
+
+  if stray_count < free_slots { :launch } else if is_idle { :halt(:no_free_slot) } else { :wait }
 }
 
 fn abort_running(edit book: Ledger, take pool: Simulators) {
@@ -179,6 +235,7 @@ pub Halt is Shown {
       :interrupted => "the sweep was interrupted"
       :not_runnable => "the simulator isn't a program that can be run"
       :cannot_start(cause) => "the simulator couldn't be started ({cause})"
+      :no_free_slot => "every slot is taken by a process that outlived its run"
     }
   }
 }

@@ -28,6 +28,12 @@ expect_to_wait() {
 
 expect_to_wait unwatched 2
 
+# A child that the sweep got from its shell isn't a simulation. It takes no slot, and is left alone.
+sh -c 'sleep 60 > /dev/null & echo $! > inherited.pid; exec "$@"' sh \
+  "$PROGRAM" "$BIN/cell" --from 480 --to 480 --seeds 2 --time-limit 30s -j 1 > out || touch failed
+kill "$(cat inherited.pid)"
+[ ! -e failed ] || { cat out; exit 1; }
+
 # A debugger can hold a process that's been killed, as a dead disk does. This one does for 6 seconds.
 cat > hold.py <<'END'
 import ctypes, os, sys, time
