@@ -1,0 +1,34 @@
+#!/bin/sh
+# Checks that a run that the terminal stops isn't held against its size.
+set -eu
+
+command -v python3 > /dev/null || { echo "python3 isn't installed" > "$SKIP_FILE"; exit 0; }
+
+# Every run lasts, but size 2 has something to say on standard error.
+cat > chatty <<'END'
+#!/bin/sh
+if [ "$1" -eq 2 ]; then echo "the buffer ran low" >&2; fi
+echo lasted
+END
+chmod +x chatty
+
+# Sweeps on a new terminal that has the setting $1, and saves the report and the exit code in out.
+sweep_on_terminal() {
+  python3 -c 'import pty, sys; pty.spawn(["sh", "-c", sys.argv[1]])' "stty $1"'
+    "$PROGRAM" ./chatty --from 1 --to 3 --seeds 1 --time-limit 30s -j 1 > out
+    echo "exit code $?" >> out' < /dev/null > screen
+}
+
+sweep_on_terminal -tostop
+grep -q "the buffer ran low" screen || { cat screen; exit 1; }
+grep -Eq "^ +2 +1 " out && grep -qx "exit code 0" out || { cat out; exit 1; }
+
+# With tostop, the terminal stops any background process that writes to it.
+cat > expected <<'END'
+buffer  lasted  starved  crashed  timed out  unreadable  aborted  first failure
+     1       1        0        0          0           0        0
+     2       0        0        0          0           0        1  seed 1: aborted
+exit code 2
+END
+sweep_on_terminal tostop
+diff expected out
