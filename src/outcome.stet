@@ -30,6 +30,13 @@ pub fn judge(end: exec.RunResult, output: [u8], elapsed: Duration, limit: Durati
   claim (result is :starved) == (ended_well and says(output, "starved"))
   claim (result is :aborted) == was_aborted(end.status)
 
+  // A size is only ruled out for what its run really did.
+  claim (result is :timed_out)
+    == (end.status is :timed_out or (elapsed > limit and not was_aborted(end.status)))
+  claim if result is :crashed(:exit_code(code)) { code != 0 and end.status == :exited(code) }
+  claim if result is :crashed(:signal(signal)) { end.status == :killed(signal) }
+  claim if result is :unreadable { end.status is :exited(0) | :too_large }
+
   match end.status {
     :not_runnable | :failed(_) | :canceled => :aborted
     :timed_out => :timed_out
