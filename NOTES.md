@@ -17,6 +17,8 @@
 ## Other rules
 - A run that can't be started halts the sweep, and the runs in progress are killed. They're all in
   the table as aborted. So a `--jobs` that's more than the machine allows can't rule out good sizes.
+- So does a run that the terminal stops, as it does one that asks for a password, or that writes to
+  standard error under `stty tostop`.
 - SIGTERM and SIGHUP act as Ctrl-C does. After printing its table, the sweep ends by that signal.
   Under nohup, SIGHUP is ignored.
 - The time limit is by the clock, from a run's launch until the sweep sees it end. So runs time out

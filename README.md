@@ -50,13 +50,17 @@ Those figures are made up, and are at the top of src/cell/shift.stet.
 **The table**
 - A run is judged a pass exactly when it exited with 0 within its time limit, left no process
   that had to be killed, and printed just the line `lasted`. Measuring its time is only tested.
+- A run is judged to have crashed only with its own exit code or signal, to have timed out only if
+  it was killed for that or seen to end late, and to be unreadable only if it exited with 0 or
+  printed too much.
 - A run's entry is the judgment of its own exit and its own output, or else aborted. A sweep that
   finishes has none aborted.
 - Each run that was launched has one entry, even after Ctrl-C, and no other run has. No entry is
   ever changed. The rows that are made from the entries count each exactly once.
 - A sweep that finishes has an entry for every seed at every size in the range, and no others.
-- A sweep halts only if it's interrupted, a run can't be started, or the strays (see NOTES.md) take
-  every slot or can't be counted. A crash, a timeout or unreadable output never halts it by itself.
+- A sweep halts only if it's interrupted, a run can't be started or is stopped by the terminal, or
+  the strays (see NOTES.md) take every slot or can't be counted. A crash, a timeout or unreadable
+  output never halts it by itself.
 
 **The processes**
 - A run starts only while the runs that haven't been reported as ended, together with the strays
@@ -81,7 +85,7 @@ The compiler also refuses any code that drops a run's ticket without recording a
 - Timing a run, killing it at its limit, and that all that it started is gone before the next run
   takes its slot. Also that a free slot is refilled at once, and the wait for strays.
 - Which signals halt the sweep, and that it then ends by that signal.
-- Telling a crash, a timeout and unreadable output apart, and which column counts each outcome.
+- Which column counts each outcome.
 - Turning the rows into text, their order, the first failure, and the warning about a larger size.
 - Reading the options, their defaults, and the exit code for a bad one.
 - The cell simulator.

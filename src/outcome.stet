@@ -8,7 +8,7 @@ pub type Outcome =
   | crashed(Crash)
   | timed_out
   | unreadable
-  | aborted  // The sweep couldn't start the run, or stopped it early.
+  | aborted  // The run couldn't be started, or was stopped early.
 
 pub type Crash = exit_code(Int) | signal(Int)
 
@@ -19,7 +19,7 @@ pub spec fn says(output: [u8], word: [u8]) -> Bool {
 
 // Whether the run couldn't be started or was stopped early, which says nothing about the size.
 pub spec fn was_aborted(status: exec.ExitStatus) -> Bool {
-  status is :not_runnable | :failed(_) | :canceled
+  status is :not_runnable | :failed(_) | :canceled | :needs_terminal
 }
 
 // `elapsed` is how long the run was seen to take. A run can end by itself after its limit, if the
@@ -38,11 +38,11 @@ pub fn judge(end: exec.RunResult, output: [u8], elapsed: Duration, limit: Durati
   claim if result is :unreadable { end.status is :exited(0) | :too_large }
 
   match end.status {
-    :not_runnable | :failed(_) | :canceled => :aborted
+    :not_runnable | :failed(_) | :canceled | :needs_terminal => :aborted
     :timed_out => :timed_out
     _ if elapsed > limit => :timed_out
     :exited(0) if end.complete => read_verdict(output)
-    :exited(0) | :too_large | :needs_terminal => :unreadable
+    :exited(0) | :too_large => :unreadable
     :exited(code) => :crashed(:exit_code(code))
     :killed(signal) => :crashed(:signal(signal))
   }

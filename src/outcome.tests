@@ -20,6 +20,7 @@ test "a verdict doesn't save a run that ends badly" {
   expect judge_in_time(:killed(11), "lasted\n") == :crashed(:signal(11))
   expect judge_in_time(:timed_out, "lasted\n") == :timed_out
   expect judge_in_time(:canceled, "lasted\n") == :aborted
+  expect judge_in_time(:needs_terminal, "lasted\n") == :aborted
   expect judge_in_time(:failed(:missing), "") == :aborted
 }
 

@@ -13,7 +13,12 @@ import ./strays { Strays }
 pub data Limits { max_running: Count, time_limit: Duration }
 
 // Why a sweep ended early.
-pub type Halt = interrupted | not_runnable | cannot_start(system.FsError) | no_free_slot
+pub type Halt =
+  | interrupted
+  | not_runnable
+  | cannot_start(system.FsError)
+  | no_free_slot
+  | needs_terminal
 
 pub data Sweep { outcomes: Table, halt: Halt? }
 
@@ -219,13 +224,14 @@ fn abort_running(edit book: Ledger, take pool: Simulators) {
 // A claim can name this, though it can't name `tasks.is_canceled`.
 fn is_interrupted() -> Bool { tasks.is_canceled() }
 
-// A failure to start says nothing about the buffer size. Carrying on would rule out good sizes.
+// An aborted run says nothing about the buffer size. Carrying on would rule out good sizes.
 fn halt_for(status: exec.ExitStatus) -> Halt? {
   match status {
     :not_runnable => :not_runnable
     :failed(cause) => :cannot_start(cause)
     :canceled => :interrupted
-    :exited(_) | :killed(_) | :timed_out | :needs_terminal | :too_large => none
+    :needs_terminal => :needs_terminal
+    :exited(_) | :killed(_) | :timed_out | :too_large => none
   }
 }
 
@@ -236,6 +242,7 @@ pub Halt is Shown {
       :not_runnable => "the simulator isn't a program that can be run"
       :cannot_start(cause) => "the simulator couldn't be started ({cause})"
       :no_free_slot => "every slot is taken by a process that outlived its run"
+      :needs_terminal => "the simulator was stopped for using the terminal"
     }
   }
 }

@@ -32,3 +32,4 @@ exit code 2
 END
 sweep_on_terminal tostop
 diff expected out
+grep -q "stopped for using the terminal" screen || { cat screen; exit 1; }
