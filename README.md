@@ -66,6 +66,8 @@ Those figures are made up, and are at the top of src/cell/shift.stet.
 - A run starts only while the runs that haven't been reported as ended, together with the strays
   that were counted since the last one ended, number fewer than `--jobs`. Finding the strays is only
   tested.
+- Each run's process is started with the command that's made from that run and the simulator that
+  was named. The words of that command are only tested.
 - Each run is started as a process tree, with the time limit that was asked for. The processes that
   it starts are given that long too.
 - A run is entered only after it was reported as ended, or after the call that stops them all.

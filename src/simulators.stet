@@ -87,6 +87,8 @@ pub spec fn exit_count() -> Int {
   Children<Run>.next.calls.count(call => call.result is some(some(:exited(_, _))))
 }
 
+pub fn command_for(program: Setting, run: Run) -> Command { "{program} {run.buffer} {run.seed}" }
+
 // If the program can't be started, `next_ended` says so.
 pub fn Simulators.launch(edit self, program: Setting, take ticket: Ticket) {
   claim exec.start.calls.size == 1 and @ticket_count() == (old self).ticket_count() + 1
@@ -102,7 +104,7 @@ pub fn Simulators.launch(edit self, program: Setting, take ticket: Ticket) {
   // out can't leave its simulation running beside the next one. A helper such as `tee` ends just
   // after the simulator does, so only the run's own time limit cuts one short.
   options = exec.Start { output: :pipe, error: :inherit, group: :tree(@time_limit) }
-  started = exec.start("{program} {run.buffer} {run.seed}", options)
+  started = exec.start(command_for(program, run), options)
   if not @processes.add(run, started, @time_limit) { panic("a run has only one process") }
 }
 

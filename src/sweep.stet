@@ -92,6 +92,13 @@ pub fn run(program: Setting, plan: Plan, limits: Limits) -> Sweep {
     after Children<Run>.next returned some(:exited(_, _)) { Strays.count called }
   }
 
+  // The process that's filed under a run was started with that run's own command.
+  claim before Children<Run>.add(key: each_run, started: filed) {
+    last exec.start(command, _) returned started
+      and identical(filed, started)
+      and identical(command, simulators.command_for(program, each_run))
+  }
+
   // No run is recorded until it has ended, or all the processes have been stopped.
   claim before Ledger.record(_, ticket, _) {
     simulators.has_ended(ticket.run) or Children<Run>.stop_all returned _
