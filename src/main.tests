@@ -325,3 +325,14 @@ test "nothing starts if the strays can't be counted, unless the system never cou
     expect run_command(command).exit_code == 0
   })
 }
+
+test "a run is still timed while a stray holds the other slot" with scenarios {
+  with_tool(() => {
+    Exec.register("cell", says("lasted"))
+    Exec.register("cell", Script { steps: [:sleep(4s), :stdout("lasted\n")] }, ["10", "2"])
+    process = start_command("cell --from 10 --to 10 --seeds 3 --time-limit 5s -j 2")
+    wait(500ms)
+    Exec.orphans = strays_of(1)
+    expect process.wait_for_exit(5s) == 0
+  })
+}
