@@ -1,6 +1,18 @@
 # Notes
 
 ## Open questions
+- **Should Ctrl-Z cost a run its pass?** The time limit is by the clock, from a run's launch until
+  the sweep sees it end. So if the sweep is suspended for longer than that, the runs in progress
+  time out even if they ended in time, and it may recommend too large a size, or none. It could
+  instead halt, or suspend the runs and their clocks along with itself.
+- **Should trouble with standard error count against a size?** Simulators write straight to the
+  sweep's. If it's paused, as by Ctrl-S or a pager, one that writes there can time out, and if it's
+  a closed pipe, it crashes. Again the size may be too large. The sweep could instead relay what
+  they write, and drop what it can't pass on.
+- **Should a run that leaves a process running for good be able to pass?** A run lasts until all
+  that it started has ended, since any of it may still be simulating or printing. So that one keeps
+  its slot until the time limit and has timed out, even if the simulator itself exited or crashed at
+  once. It could instead be judged as the simulator exits, with the rest killed.
 - **Should a size be recommended when a larger one failed?** SPEC.md asks for the smallest size for
   which every seed passed, so it is. The report warns of the larger size.
 - **Should a sweep that was cut short recommend anything?** SPEC.md doesn't say. It doesn't, since
@@ -20,17 +32,13 @@
 - So does a run that the terminal stops, as it does one that asks for a password, or that writes to
   standard error under `stty tostop`.
 - SIGTERM and SIGHUP act as Ctrl-C does. After printing its table, the sweep ends by that signal.
-  Under nohup, SIGHUP is ignored.
-- The time limit is by the clock, from a run's launch until the sweep sees it end. So runs time out
-  if the sweep is suspended for longer than that.
+  Under nohup, SIGHUP is ignored. Any other fatal signal, such as Ctrl-\, ends it with no table.
 - A run that times out is killed at once, with every process that it started.
 - A *stray* is a process that outlives its run, because it can't be killed or because Stet's watcher
   of that run was killed. The sweep leaves it alone, and it takes up a slot until it's gone. If
   strays hold every slot for 10 seconds while runs are waiting, the sweep halts.
 - Any other process that the sweep adopts, as it may when it's a container's first process, counts
   as a stray too. Children that it had from the start don't. Strays can only be seen on Linux.
-- A run lasts until every process that it started has ended. So one that leaves a process running
-  for good keeps its slot until the time limit, and has timed out, however the simulator exited.
 - A verdict is in lower case with no spaces, and may end with LF, CR LF or nothing.
 - A simulator gets the sweep's folder and environment, and no input. A name without a slash is
   looked up in PATH. Stet holds back its own variables, whose names begin with `STET_`.

@@ -27,7 +27,8 @@ had to halt, as when the simulator can't be started, and 3 if the report couldn'
 ## The simulator
 Any program will do that's run as `SIMULATOR BUFFER SEED`, prints just the line `lasted` or
 `starved`, and exits with 0. Anything else is a failure. It can write what it likes to standard
-error, which is passed through. To look into a failure, run it by hand:
+error, which is passed through. Any processes that it starts have to end within the time limit too.
+To look into a failure, run it by hand:
 
     $ out/cell 40 13
     starved
