@@ -1,7 +1,7 @@
 // These tests run the real main on a simulated machine, with fake simulators.
 import exec { Orphan, Script }
 import unix { SignalKind }
-import server/scenarios { CommandResult, run_command, start_command, wait }
+import server/scenarios { CommandResult, HostProcess, run_command, start_command, wait }
 
 const heading = "buffer  lasted  starved  crashed  timed out  unreadable  aborted  first failure\n"
 
@@ -334,5 +334,27 @@ test "a run is still timed while a stray holds the other slot" with scenarios {
     wait(500ms)
     Exec.orphans = strays_of(1)
     expect process.wait_for_exit(5s) == 0
+  })
+}
+
+fn suspend(process: HostProcess, time: Duration) {
+  process.signal(:stop)
+  wait(time)
+  process.signal(:cont)
+}
+
+test "runs that a suspension makes late are aborted, and the sweep halts" with scenarios {
+  with_tool(() => {
+    Exec.register("cell", Script { steps: [:sleep(300ms), :stdout("lasted\n")] })
+    process = start_command("cell --from 1 --to 3 --seeds 2 --jobs 2 --time-limit 1s")
+    wait(100ms)
+    suspend(process, 2s)
+    expect process.wait_for_exit(1m) == 2
+    expect process.stdout() == heading + """
+           1       0        0        0          0           0        2  seed 1: aborted
+
+      """
+    expect process.stderr().contains("suspended")
+    expect Exec.calls.size == 2
   })
 }
