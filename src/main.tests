@@ -358,3 +358,41 @@ test "runs that a suspension makes late are aborted, and the sweep halts" with s
     expect Exec.calls.size == 2
   })
 }
+
+test "a suspension either changes nothing, or halts the sweep and says why" (
+  fakes: [FakeRun; 4],
+  jobs: Jobs,
+  start_ms: u8,
+  length_ms: u8,
+) with scenarios {
+  with_tool(() => {
+    for index, fake in fakes { Exec.register("cell", script_for(fake), ["{10 + index}"]) }
+    command = "cell --from 10 --to 13 --seeds 1 --time-limit 400ms -j {jobs}"
+    undisturbed = run_command(command)
+    Exec.calls.clear()
+
+    process = start_command(command)
+    length = Duration.from_ms(length_ms) * 2
+    wait(Duration.from_ms(start_ms) * 2)
+    suspend(process, length)
+    exit_code = process.wait_for_exit(1m)
+    report = process.stdout()
+    if exit_code != 2 {
+      expect exit_code == undisturbed.exit_code and report == undisturbed.stdout
+      return
+    }
+
+    expect process.stderr().contains("suspended") and not report.contains("Recommended")
+
+    // Each run that was launched has a row, which is as it would have been, or else aborted.
+    expect report.lines().size == 1 + Exec.calls.size
+    for row in report.lines() {
+      expect undisturbed.stdout.lines().has(row) or row.ends_with("aborted")
+    }
+
+    // It takes a run that could have been seen late. The 50ms are for starting and ending it.
+    expect fakes.any(fake => {
+      fake.behavior == :hangs or Duration.from_ms(fake.delay_ms) + length + 50ms > 400ms
+    })
+  })
+}
