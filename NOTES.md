@@ -1,10 +1,10 @@
 # Notes
 
 ## Open questions
-- **Should Ctrl-Z cost a run its pass?** The time limit is by the clock, from a run's launch until
-  the sweep sees it end. So if the sweep is suspended for longer than that, the runs in progress
-  time out even if they ended in time, and it may recommend too large a size, or none. It could
-  instead halt, or suspend the runs and their clocks along with itself.
+- **Should a start that's cut off by a long suspension be tried again?** A start takes a millisecond
+  or two. If the sweep is suspended just then, for over 30 seconds, Stet gives up on that start and
+  kills it. The run may have begun, so it's aborted and the sweep halts as "suspended", even if the
+  time limit is longer and the suspension should have changed nothing.
 - **Should trouble with standard error count against a size?** Simulators write straight to the
   sweep's. If it's paused, as by Ctrl-S or a pager, one that writes there can time out, and if it's
   a closed pipe, it crashes. Again the size may be too large. The sweep could instead relay what
@@ -19,18 +19,22 @@
   the runs that were stopped might have passed at a smaller size.
 
 ## Rules that must always hold
-1. A run that crashes, exceeds its time limit or prints an unreadable result is never a pass.
+1. A run that crashes, exceeds its time limit or prints an unreadable result is never a pass, whether
+   or not the sweep was suspended.
 2. I'm never told to use a size unless every seed passed at that size.
 3. I'm told the smallest size that held up, and "none" only if no size did.
 4. No more simulations run at once than I allowed.
 5. Every run that was launched is in the table exactly once.
 6. A finished sweep has tried every seed at every size that I asked for, and nothing else.
+7. Suspending the sweep never gets me a larger size, or "none", in place of the right one.
 
 ## Other rules
 - A run that can't be started halts the sweep, and the runs in progress are killed. They're all in
   the table as aborted. So a `--jobs` that's more than the machine allows can't rule out good sizes.
 - So does a run that the terminal stops, as it does one that asks for a password, or that writes to
   standard error under `stty tostop`.
+- The sweep knows that it was suspended by the SIGCONT that resumes it. So any SIGCONT counts as a
+  suspension, and a freeze that sends none, such as `docker pause`, doesn't.
 - SIGTERM and SIGHUP act as Ctrl-C does. After printing its table, the sweep ends by that signal.
   Under nohup, SIGHUP is ignored. Any other fatal signal, such as Ctrl-\, ends it with no table.
 - A run that times out is killed at once, with every process that it started.

@@ -24,6 +24,12 @@ aborted.
 The exit code is 0 if a size is recommended, 1 if none qualifies, 2 for a bad option or a sweep that
 had to halt, as when the simulator can't be started, and 3 if the report couldn't be written.
 
+### Suspending it
+Ctrl-Z or SIGSTOP suspends the sweep, but not the runs in progress or their clocks. Nobody can tell
+afterwards when such a run ended. So if one would count as timed out, it's aborted instead, and the
+sweep halts: it prints the table so far, recommends nothing and exits with 2. A suspension that
+leaves every run within its limit changes nothing, and later runs can time out as usual.
+
 ## The simulator
 Any program will do that's run as `SIMULATOR BUFFER SEED`, prints just the line `lasted` or
 `starved`, and exits with 0. Anything else is a failure. It can write what it likes to standard
@@ -54,14 +60,16 @@ Those figures are made up, and are at the top of src/cell/shift.stet.
 - A run is judged to have crashed only with its own exit code or signal, to have timed out only if
   it was killed for that or seen to end late, and to be unreadable only if it exited with 0 or
   printed too much.
+- A run that's known to have been in progress during a suspension is never judged to have timed out.
+  If it looks late, it's aborted. Knowing which runs those are is only tested.
 - A run's entry is the judgment of its own exit and its own output, or else aborted. A sweep that
   finishes has none aborted.
 - Each run that was launched has one entry, even after Ctrl-C, and no other run has. No entry is
   ever changed. The rows that are made from the entries count each exactly once.
 - A sweep that finishes has an entry for every seed at every size in the range, and no others.
-- A sweep halts only if it's interrupted, a run can't be started or is stopped by the terminal, or
-  the strays (see NOTES.md) take every slot or can't be counted. A crash, a timeout or unreadable
-  output never halts it by itself.
+- A sweep halts only if it's interrupted or was suspended, a run can't be started or is stopped by
+  the terminal, or the strays (see NOTES.md) take every slot or can't be counted. A crash, a timeout
+  or unreadable output never halts it by itself.
 
 **The processes**
 - A run starts only while the runs that haven't been reported as ended, together with the strays
@@ -87,6 +95,7 @@ The compiler also refuses any code that drops a run's ticket without recording a
 - What a simulator gets: its size and seed, the sweep's folder and environment, and no input.
 - Timing a run, killing it at its limit, and that all that it started is gone before the next run
   takes its slot. Also that a free slot is refilled at once, and the wait for strays.
+- Noticing a suspension, and that one that leaves every run within its limit changes nothing.
 - Which signals halt the sweep, and that it then ends by that signal.
 - Which column counts each outcome.
 - Turning the rows into text, their order, the first failure, and the warning about a larger size.

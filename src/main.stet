@@ -66,7 +66,7 @@ fn main() -> u8 {
   // There's one sweep, which is the one that was asked for, and nothing else starts a process.
   claim never uses programs except [sweep.run]
   claim sweep.run.calls.size <= 1
-  claim before sweep.run(program, runs, limits) {
+  claim before sweep.run(program, runs, limits, _) {
     any cli.read<Options> returned options { options.asks_for(program, runs, limits) }
   }
 
@@ -100,7 +100,9 @@ fn main() -> u8 {
   runs = Plan { from: options.from, to: options.to, step: options.step, seeds: options.seeds }
   limits = Limits { max_running: options.jobs, time_limit: options.time_limit }
   (swept, received) = sockets.until_signal([:int, :term, :hup], stop_grace, () => {
-    sweep.run(options.simulator.setting(), runs, limits)
+    sockets.receive_signals([:cont], resumes => {
+      sweep.run(options.simulator.setting(), runs, limits, resumes)
+    })
   })
 
   exit_code = print_report(swept, runs.seeds) catch e {

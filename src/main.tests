@@ -396,3 +396,32 @@ test "a suspension either changes nothing, or halts the sweep and says why" (
     })
   })
 }
+
+test "a run that starts after a suspension can still time out" with scenarios {
+  with_tool(() => {
+    Exec.register("cell", says("lasted"))
+    Exec.register("cell", Script { steps: [:sleep(1h)] }, ["11"])
+    process = start_command("cell --from 10 --to 11 --seeds 1 --time-limit 5s -j 1")
+    wait(500ms)
+    suspend(process, 2s)
+    expect process.wait_for_exit(1m) == 0
+    expect process.stdout().contains("seed 1: timed out")
+  })
+}
+
+test "a sweep that's killed while it's suspended shows no timeouts" with scenarios {
+  with_tool(() => {
+    Exec.register("cell", says("lasted"))
+    process = start_command("cell --from 10 --to 11 --seeds 1 --time-limit 5s -j 1")
+    wait(500ms)
+    process.signal(:stop)
+    wait(10s)
+    process.signal(:term)
+    process.signal(:cont)
+    expect process.wait_for_exit(1s) == 143
+    expect process.stdout() == heading + """
+          10       0        0        0          0           0        1  seed 1: aborted
+
+      """
+  })
+}

@@ -8,7 +8,7 @@ pub type Outcome =
   | crashed(Crash)
   | timed_out
   | unreadable
-  | aborted  // The run couldn't be started, or was stopped early.
+  | aborted  // The run couldn't be started, was stopped early, or couldn't be timed.
 
 pub type Crash = exit_code(Int) | signal(Int)
 
@@ -22,25 +22,30 @@ pub spec fn was_aborted(status: exec.ExitStatus) -> Bool {
   status is :not_runnable | :failed(_) | :canceled | :needs_terminal
 }
 
-// `elapsed` is how long the run was seen to take. A run can end by itself after its limit, if the
-// sweep was too busy to kill it on time, and that's a timeout too.
-pub fn judge(end: exec.RunResult, output: [u8], elapsed: Duration, limit: Duration) -> Outcome {
-  spec ended_well = end.status is :exited(0) and end.complete and elapsed <= limit
+// How long a run was seen to take, and whether the sweep was suspended at any point in that time.
+pub data Timing { elapsed: Duration, was_suspended: Bool = false }
+
+// A run can end by itself after its limit, if the sweep was too busy to kill it on time, and that's
+// a timeout too. But after a suspension, nobody can tell when a run that looks late really ended.
+pub fn judge(end: exec.RunResult, output: [u8], timing: Timing, limit: Duration) -> Outcome {
+  spec ended_well = end.status is :exited(0) and end.complete and timing.elapsed <= limit
+  spec looks_late = end.status is :timed_out or timing.elapsed > limit
   claim (result is :lasted) == (ended_well and says(output, "lasted"))
   claim (result is :starved) == (ended_well and says(output, "starved"))
-  claim (result is :aborted) == was_aborted(end.status)
+  claim (result is :aborted) == (was_aborted(end.status) or (looks_late and timing.was_suspended))
 
   // A size is only ruled out for what its run really did.
   claim (result is :timed_out)
-    == (end.status is :timed_out or (elapsed > limit and not was_aborted(end.status)))
+    == (looks_late and not timing.was_suspended and not was_aborted(end.status))
   claim if result is :crashed(:exit_code(code)) { code != 0 and end.status == :exited(code) }
   claim if result is :crashed(:signal(signal)) { end.status == :killed(signal) }
   claim if result is :unreadable { end.status is :exited(0) | :too_large }
 
+  late: Outcome = if timing.was_suspended { :aborted } else { :timed_out }
   match end.status {
     :not_runnable | :failed(_) | :canceled | :needs_terminal => :aborted
-    :timed_out => :timed_out
-    _ if elapsed > limit => :timed_out
+    :timed_out => late
+    _ if timing.elapsed > limit => late
     :exited(0) if end.complete => read_verdict(output)
     :exited(0) | :too_large => :unreadable
     :exited(code) => :crashed(:exit_code(code))

@@ -1,5 +1,5 @@
 fn judge_in_time(status: exec.ExitStatus, output: [u8]) -> Outcome {
-  judge(exec.RunResult { status, complete: true }, output, 1s, 5s)
+  judge(exec.RunResult { status, complete: true }, output, Timing { elapsed: 1s }, 5s)
 }
 
 test "a clean exit is judged by its verdict" {
@@ -26,13 +26,13 @@ test "a verdict doesn't save a run that ends badly" {
 
 test "a verdict doesn't count if more output might have followed" {
   end = exec.RunResult { status: :exited(0), complete: false }
-  expect judge(end, "lasted\n", 1s, 5s) == :unreadable
+  expect judge(end, "lasted\n", Timing { elapsed: 1s }, 5s) == :unreadable
 }
 
 test "a run may take all of its time limit, and no more" {
   end = exec.RunResult { status: :exited(0), complete: true }
-  expect judge(end, "lasted\n", 5s, 5s) == :lasted
-  expect judge(end, "lasted\n", 5s + 1us, 5s) == :timed_out
+  expect judge(end, "lasted\n", Timing { elapsed: 5s }, 5s) == :lasted
+  expect judge(end, "lasted\n", Timing { elapsed: 5s + 1us }, 5s) == :timed_out
 }
 
 test "a verdict may come in pieces, but nothing may follow it" {

@@ -1,22 +1,29 @@
 // The simulator processes that are running. Each holds its ticket until it has ended.
 import children { Children }
 import exec
+import sockets { SignalQueue }
 import system
 import tasks
 import ./ledger { Ticket }
-import ./outcome { Outcome, Output, kept, was_aborted }
+import ./outcome { Outcome, Output, Timing, kept, was_aborted }
 import ./plan { Run }
 
 pub type Simulators {
   pub readonly time_limit: Duration,
+  pub readonly suspensions: Size = 0,  // How many times the sweep has been found to be resumed.
   processes: Children<Run>,
   running: Map<Run, Running>,
 }
   claim every run, running in @running { running.ticket.run == run }
 
-type Running { ticket: Ticket, started_at: MonotonicTime, output: Output }
+type Running {
+  ticket: Ticket,
+  started_at: MonotonicTime,
+  earlier_suspensions: Size,
+  output: Output,
+}
 
-pub data Ended { ticket: Ticket, outcome: Outcome, status: exec.ExitStatus }
+pub data Ended { ticket: Ticket, outcome: Outcome, status: exec.ExitStatus, was_suspended: Bool }
 
 pub fn Simulators.new(time_limit: Duration) -> Simulators {
   // A simulator isn't sent any input, so there's no need for room to queue it.
@@ -63,7 +70,7 @@ spec fn is_verdict_on(
     end.status is :exited(0) and end.complete and outcome.says(output, "lasted")
   }
 
-  any elapsed: Duration { verdict == outcome.judge(end, output, elapsed, limit) }
+  any timing: Timing { verdict == outcome.judge(end, output, timing, limit) }
 }
 
 pub spec fn has_ended(run: Run) -> Bool {
@@ -89,15 +96,30 @@ pub spec fn exit_count() -> Int {
 
 pub fn command_for(program: Setting, run: Run) -> Command { "{program} {run.buffer} {run.seed}" }
 
+// Whether SIGCONT has come since the last call, which is all that a program sees of SIGSTOP. It
+// looks even in a canceled task, since `kill %1` both resumes a sweep and interrupts it.
+pub fn was_resumed(resumes: SignalQueue) -> Bool {
+  tasks.uncanceled(forever, () => resumes.next(wait: 0s)) is not none
+}
+
 // If the program can't be started, `next_ended` says so.
-pub fn Simulators.launch(edit self, program: Setting, take ticket: Ticket) {
+pub fn Simulators.launch(edit self, program: Setting, take ticket: Ticket, resumes: SignalQueue) {
   claim exec.start.calls.size == 1 and @ticket_count() == (old self).ticket_count() + 1
   claim every run: Run { @has(run) == ((old self).has(run) or run == old ticket.run) }
   claim every run: Run { was_launched(run) == (run == old ticket.run) }
   claim every run: Run { @output_of(run) == (old self).output_of(run) }
 
+  // This comes before the clock is read, so that no suspension in the run's time counts as earlier.
+  if was_resumed(resumes) { @suspensions += 1 }
+
   run = ticket.run
-  running = Running { ticket, started_at: Clock.monotonic(), output: Output.new() }
+  running = Running {
+    ticket,
+    started_at: Clock.monotonic(),
+    earlier_suspensions: @suspensions,
+    output: Output.new(),
+  }
+
   if @running.put(run, running) is not none { panic("a run has only one ticket") }
 
   // In a tree, a run hasn't ended until all that it started is gone. So a wrapper script that times
@@ -115,12 +137,20 @@ pub fn Simulators.wait(edit self) { @processes.wait() }
 pub fn Simulators.poll(edit self) { tasks.limit_waits(0s, () => @processes.wait()) }
 
 // Returns the next of the runs that `wait` or `poll` found to have ended.
-pub fn Simulators.next_ended(edit self) -> Ended? {
+pub fn Simulators.next_ended(edit self, resumes: SignalQueue) -> Ended? {
   claim @ticket_count() == (old self).ticket_count() - if result is none { 0 } else { 1 }
   claim exit_count() == if result is none { 0 } else { 1 }
   claim @time_limit == old @time_limit
-  claim if result is some(ended) { (ended.outcome is :aborted) == was_aborted(ended.status) }
-  claim if result is some(ended) and was_aborted(ended.status) { any_was_aborted() }
+  claim if result is some(ended) and was_aborted(ended.status) {
+    ended.outcome is :aborted and any_was_aborted()
+  }
+
+  // No other run is aborted unless the sweep was suspended.
+  claim if result is some(ended) and ended.outcome is :aborted {
+    was_aborted(ended.status) or @suspensions > 0
+  }
+
+  claim (@suspensions > 0) == (old @suspensions > 0 or was_resumed returned true)
 
   // Only the run that's returned leaves the pool.
   claim every run: Run {
@@ -157,8 +187,18 @@ pub fn Simulators.next_ended(edit self) -> Ended? {
       :exited(run, end) => {
         running = @running.swap_remove(run) else panic("every process has a ticket")
         elapsed = Clock.monotonic() - running.started_at
-        verdict = outcome.judge(end, running.output.bytes, elapsed, @time_limit)
-        return Ended { ticket: take running.ticket, outcome: verdict, status: end.status }
+
+        // This comes after the clock is read, so that it finds any suspension in that time.
+        if was_resumed(resumes) { @suspensions += 1 }
+        was_suspended = @suspensions > running.earlier_suspensions
+        timing = Timing { elapsed, was_suspended }
+        verdict = outcome.judge(end, running.output.bytes, timing, @time_limit)
+        return Ended {
+          ticket: take running.ticket,
+          outcome: verdict,
+          status: end.status,
+          was_suspended,
+        }
       }
       :error(_, _) | :writable(_) => panic("only standard output is a pipe")
     }

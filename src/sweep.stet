@@ -1,6 +1,7 @@
 // Runs a plan's simulations, a few at a time.
 import children { Children }
 import exec
+import sockets { SignalQueue }
 import system
 import tasks
 import ./ledger { Ledger }
@@ -19,6 +20,7 @@ pub type Halt =
   | cannot_start(system.FsError)
   | no_free_slot
   | needs_terminal
+  | suspended
 
 pub data Sweep { outcomes: Table, halt: Halt? }
 
@@ -45,6 +47,7 @@ spec fn is_blocked_by_strays(max_running: Count) -> Bool {
 spec fn has_cause_to_halt(limits: Limits) -> Bool {
   is_interrupted returned true
     or simulators.any_was_aborted()
+    or simulators.was_resumed returned true
     or Strays.watch failed _
     or is_blocked_by_strays(limits.max_running)
 }
@@ -62,6 +65,7 @@ spec fn are_in_step(book: Ledger, pool: Simulators, limit: Duration) -> Bool {
     and simulators.exit_count() == book.outcomes.size
     and pool.ticket_count() == book.running.size
     and pool.time_limit == limit
+    and (pool.suspensions > 0) == (simulators.was_resumed returned true)
     and every each_run: Run { pool.has(each_run) == book.running.has(each_run) }
     and every each_run: Run {
       book.outcomes.has(each_run) or pool.output_of(each_run) == kept(printed_by(each_run))
@@ -69,7 +73,8 @@ spec fn are_in_step(book: Ledger, pool: Simulators, limit: Duration) -> Bool {
 }
 
 // If the task is canceled, this kills the runs that are going, and records them as aborted.
-pub fn run(program: Setting, plan: Plan, limits: Limits) -> Sweep {
+// `resumes` is a queue of SIGCONT.
+pub fn run(program: Setting, plan: Plan, limits: Limits, resumes: SignalQueue) -> Sweep {
   // The processes that have been started and not yet recorded never number more than the limit.
   claim before exec.start(_, _) {
     exec.start.calls.size - Ledger.record.calls.size < limits.max_running
@@ -158,7 +163,8 @@ pub fn run(program: Setting, plan: Plan, limits: Limits) -> Sweep {
 
     match next_step(book, strays) {
       :launch => {
-        pool.launch(program, book.issue() else panic("a run is waiting, and a slot is free"))
+        ticket = book.issue() else panic("a run is waiting, and a slot is free")
+        pool.launch(program, ticket, resumes)
 
         // Each start takes a moment. Polling between them keeps the earlier runs' times accurate.
         pool.poll()
@@ -167,13 +173,13 @@ pub fn run(program: Setting, plan: Plan, limits: Limits) -> Sweep {
       :halt(reason) => halt = reason
     }
 
-    while pool.next_ended() is some(ended) {
+    while pool.next_ended(resumes) is some(ended) {
       invariant are_in_step(book, pool, limits.time_limit)
       invariant holds_launched_runs(book)
       invariant are_judged(book.outcomes, limits.time_limit)
       invariant if halt is none { none_aborted(book.outcomes) } else { has_cause_to_halt(limits) }
 
-      halt = halt else halt_for(ended.status)
+      if ended.outcome is :aborted { halt = halt else halt_for(ended.status, ended.was_suspended) }
       book.record(take ended.ticket, ended.outcome)
     }
 
@@ -232,13 +238,14 @@ fn abort_running(edit book: Ledger, take pool: Simulators) {
 fn is_interrupted() -> Bool { tasks.is_canceled() }
 
 // An aborted run says nothing about the buffer size. Carrying on would rule out good sizes.
-fn halt_for(status: exec.ExitStatus) -> Halt? {
+fn halt_for(status: exec.ExitStatus, was_suspended: Bool) -> Halt {
   match status {
     :not_runnable => :not_runnable
+    :failed(:busy) if was_suspended => :suspended  // Stet gives up on a start after 30 seconds.
     :failed(cause) => :cannot_start(cause)
     :canceled => :interrupted
     :needs_terminal => :needs_terminal
-    :exited(_) | :killed(_) | :timed_out | :too_large => none
+    :exited(_) | :killed(_) | :timed_out | :too_large => :suspended
   }
 }
 
@@ -250,6 +257,7 @@ pub Halt is Shown {
       :cannot_start(cause) => "the simulator couldn't be started ({cause})"
       :no_free_slot => "every slot is taken by a process that outlived its run"
       :needs_terminal => "the simulator was stopped for using the terminal"
+      :suspended => "the sweep was suspended and can't tell whether a run ended in time"
     }
   }
 }

@@ -81,8 +81,8 @@ chmod +x overrun
 echo $! > sweep.pid
 timeout 30 sh -c 'until [ -e overran ]; do sleep 0.1; done; sleep 1' || { kill -KILL $!; exit 1; }
 kill -CONT $!
-expect_exit 1 wait $!
-expect_text late 'seed 1: timed out'
+expect_exit 2 wait $!
+expect_text late 'seed 1: aborted'
 
 expect_exit 2 "$PROGRAM" ./missing --from 1 --to 7 --seeds 1 --time-limit 3s
 expect_text err "couldn't be started"
