@@ -1,0 +1,60 @@
+#!/bin/sh
+# Gives the real sweep a standard error that's in trouble. The simulator is sh, so each size is a
+# script.
+set -eu
+
+# Sweeps with these options, and saves the report and the exit code in out. What the sweep writes to
+# standard error comes out of this function's standard output.
+sweep() {
+  code=0
+  "$PROGRAM" sh "$@" 2>&1 > out || code=$?
+  echo "exit code $code" >> out
+}
+
+# Checks that every run lasted, so that the first size was recommended.
+expect_all_to_last() {
+  ! grep -q seed out && grep -qx "Recommended buffer size: 1" out && grep -qx "exit code 0" out ||
+    { cat out; exit 1; }
+}
+
+each_size_runs() { for size in 1 2 3; do echo "$1" > $size; done; }
+
+# It's closed before the sweep starts, or after three lines.
+each_size_runs 'echo "seed $1" >&2; echo lasted'
+{ sleep 0.5; sweep --from 1 --to 2 --seeds 3 --time-limit 2s; } | true
+expect_all_to_last
+sweep --from 1 --to 3 --seeds 20 --time-limit 5s | head -3 > /dev/null
+expect_all_to_last
+
+# It's paused for longer than the time limit, and nothing is lost.
+each_size_runs 'head -c 100000 /dev/zero | tr "\0" x >&2; echo lasted'
+sweep --from 1 --to 2 --seeds 2 --jobs 2 --time-limit 1s | { sleep 2.5; cat > err; }
+expect_all_to_last
+[ "$(wc -c < err)" -eq 400000 ] || { wc -c err; exit 1; }
+
+# What's written there is no verdict, and the last words of a run that hangs or crashes get through.
+echo 'echo lasted >&2' > 1
+echo 'printf deadlocked >&2; sleep 30' > 2
+echo 'echo starved >&2; echo lasted' > 3
+sweep --from 1 --to 3 --seeds 1 --time-limit 1s | cat > err
+diff - out <<'END'
+buffer  lasted  starved  crashed  timed out  unreadable  aborted  first failure
+     1       0        0        0          0           1        0  seed 1: unreadable
+     2       0        0        0          1           0        0  seed 1: timed out
+     3       1        0        0          0           0        0
+
+Recommended buffer size: 3
+exit code 0
+END
+grep -q deadlocked err || { cat err; exit 1; }
+
+echo 'head -c 500000 /dev/zero | tr "\0" x >&2; echo " overflow" >&2; exit 3' > 1
+sweep --from 1 --to 1 --seeds 1 --time-limit 5s | cat > err
+diff - out <<'END'
+buffer  lasted  starved  crashed  timed out  unreadable  aborted  first failure
+     1       0        0        1          0           0        0  seed 1: exited with code 3
+
+Recommended buffer size: none
+exit code 1
+END
+[ "$(tr -s x < err)" = "x overflow" ] && [ "$(wc -c < err)" -eq 500010 ] || { wc -c err; exit 1; }
