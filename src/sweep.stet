@@ -120,6 +120,15 @@ pub fn run(program: Setting, plan: Plan, limits: Limits, resumes: SignalQueue) -
   claim never uses Children.stop except [Children.wait, Children.stop_all]
   claim never uses exec.Exec.signal except [Children.add, Children.wait, Children.stop_all]
 
+  // A run shares no stream with the sweep, so whoever is at the other end can't stall or kill it.
+  claim before exec.start(_, options) {
+    options.input is :default and options.output is :pipe and options.error is not :inherit
+  }
+
+  // Nor can they stall the timing of the runs, as they could if this wrote anything itself.
+  claim never uses Log
+  claim never uses Stdout
+
   // The processes are looked at between starts. Otherwise, during a long burst of them, a run could
   // end in time and be seen too late.
   claim before exec.start(_, _) {
