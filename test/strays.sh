@@ -3,13 +3,14 @@
 set -eu
 
 # Size 1 starts a process, and size 2 looks for it. Stet's watcher is the simulator's parent, so with
-# that killed, as by a machine that's out of memory, nothing stops the process.
+# that killed, as by a machine that's out of memory, nothing stops the process. The pause lets
+# the watcher report the start first.
 cat > survivor <<'END'
 #!/bin/sh
 if [ "$1" -eq 1 ]; then
   sleep "$LIFETIME" > /dev/null &
   echo $! > survivor.pid
-  if [ "$FATE" = unwatched ]; then kill -KILL $PPID; fi
+  if [ "$FATE" = unwatched ]; then sleep 0.5; kill -KILL $PPID; fi
   wait
 fi
 
