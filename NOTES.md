@@ -5,10 +5,6 @@
   or two. If the sweep is suspended just then, for over 30 seconds, Stet gives up on that start and
   kills it. The run may have begun, so it's aborted and the sweep halts as "suspended", even if the
   time limit is longer and the suspension should have changed nothing.
-- **Should trouble with standard error count against a size?** Simulators write straight to the
-  sweep's. If it's paused, as by Ctrl-S or a pager, one that writes there can time out, and if it's
-  a closed pipe, it crashes. Again the size may be too large. The sweep could instead relay what
-  they write, and drop what it can't pass on.
 - **Should a run that leaves a process running for good be able to pass?** A run lasts until all
   that it started has ended, since any of it may still be simulating or printing. So that one keeps
   its slot until the time limit and has timed out, even if the simulator itself exited or crashed at
@@ -26,13 +22,13 @@
 4. No more simulations run at once than I allowed.
 5. Every run that was launched is in the table exactly once.
 6. A finished sweep has tried every seed at every size that I asked for, and nothing else.
-7. Suspending the sweep never gets me a larger size, or "none", in place of the right one.
+7. Suspending the sweep, or pausing or closing its standard error, never gets me a larger size, or
+   "none", in place of the right one.
 
 ## Other rules
 - A run that can't be started halts the sweep, and the runs in progress are killed. They're all in
   the table as aborted. So a `--jobs` that's more than the machine allows can't rule out good sizes.
-- So does a run that the terminal stops, as it does one that asks for a password, or that writes to
-  standard error under `stty tostop`.
+- So does a run that the terminal stops, as it does one that asks for a password.
 - The sweep knows that it was suspended by the SIGCONT that resumes it. So any SIGCONT counts as a
   suspension, and a freeze that sends none, such as `docker pause`, doesn't.
 - SIGTERM and SIGHUP act as Ctrl-C does. After printing its table, the sweep ends by that signal.

@@ -33,7 +33,7 @@ leaves every run within its limit changes nothing, and later runs can time out a
 ## The simulator
 Any program will do that's run as `SIMULATOR BUFFER SEED`, prints just the line `lasted` or
 `starved`, and exits with 0. Anything else is a failure. It can write what it likes to standard
-error, which is passed through. Any processes that it starts have to end within the time limit too.
+error. Any processes that it starts have to end within the time limit too.
 To look into a failure, run it by hand:
 
     $ out/cell 40 13
@@ -42,6 +42,16 @@ To look into a failure, run it by hand:
 out/cell models an 8-hour shift that starts with a full buffer. The cell takes a part every 60
 seconds. The feeder adds one every 50 seconds, but jams about once an hour, for 1 to 15 minutes.
 Those figures are made up, and are at the top of src/cell/shift.stet.
+
+### Its standard error
+A simulator's standard error is a pipe, and the sweep passes on what's written there as it comes,
+unchanged and in order. If the sweep's own is slow, paused or closed, that makes no difference to
+any run, the table, the recommendation or the exit code.
+- While it's slow or paused, the runs go on. At least 4 MB of what's waiting is kept, and at most
+  8 MB. The rest is dropped, and a line in its place says so. Nothing is dropped on the way to an
+  ordinary file.
+- Once the runs are over, the sweep waits to pass on what it kept, so that the table comes last.
+- Once it's closed, what's written there is dropped.
 
 ## What's proved
 **The answer**

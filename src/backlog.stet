@@ -21,6 +21,8 @@ pub fn Backlog.new() -> Backlog { Backlog {} }
 // All that's still to be passed on, in order.
 pub spec fn Backlog.unsent(self) -> [u8] { @sending[@sent..] + @waiting }
 
+pub fn Backlog.is_empty(self) -> Bool { @sending.is_empty() }
+
 // The bytes to pass on next.
 pub fn Backlog.next(self) -> [u8] {
   claim @unsent().starts_with(result) and result.is_empty() == @unsent().is_empty()

@@ -1,11 +1,13 @@
 // The sweep command. It reads the options, runs the sweep and prints the report.
 import cli
+import exec { Exec }
 import io
 import sockets
 import ./outcome
 import ./plan { BufferSize, Count, Plan, Run }
+import ./relay
 import ./report
-import ./selection
+import ./selection { Table }
 import ./simulators { exited_cleanly, printed_by }
 import ./sweep { Limits, Sweep }
 
@@ -56,6 +58,14 @@ fn print_report(swept: Sweep, seeds: Count) -> u8 {
   if recommended is none { exit_no_size } else { 0 }
 }
 
+fn run_sweep(program: Setting, runs: Plan, limits: Limits) -> Sweep {
+  relay.during(error_pipe => sockets.receive_signals([:cont], resumes => {
+    sweep.run(program, runs, limits, resumes, error_pipe)
+  })) catch cause {
+    Sweep { outcomes: Table(), halt: :cannot_start(cause) }
+  }
+}
+
 spec fn Options.asks_for(self, program: Setting, runs: Plan, limits: Limits) -> Bool {
   program == @simulator.setting()
     and runs == Plan { from: @from, to: @to, step: @step, seeds: @seeds }
@@ -64,9 +74,9 @@ spec fn Options.asks_for(self, program: Setting, runs: Plan, limits: Limits) -> 
 
 fn main() -> u8 {
   // There's one sweep, which is the one that was asked for, and nothing else starts a process.
-  claim never uses programs except [sweep.run]
+  claim never uses programs except [sweep.run, Exec.standard_stream, Exec.pipe]
   claim sweep.run.calls.size <= 1
-  claim before sweep.run(program, runs, limits, _) {
+  claim before sweep.run(program, runs, limits, _, _) {
     any cli.read<Options> returned options { options.asks_for(program, runs, limits) }
   }
 
@@ -74,9 +84,13 @@ fn main() -> u8 {
   claim never uses Stdout except [cli.read, cli.report, print_report]
   claim print_report.calls.size <= 1
   claim cli.read<Options> failed _ or print_report called
-  claim before print_report(reported, seeds) {
+  claim before print_report(_, seeds) {
+    any cli.read<Options> returned options { seeds == options.seeds }
+  }
+
+  claim before print_report(reported, _) {
     any sweep.run returned swept { identical(reported, swept) }
-      and any cli.read<Options> returned options { seeds == options.seeds }
+      or (sweep.run never called and reported.outcomes.is_empty() and reported.halt is not none)
   }
 
   // The exit code is the report's, or says that the report was lost.
@@ -100,9 +114,7 @@ fn main() -> u8 {
   runs = Plan { from: options.from, to: options.to, step: options.step, seeds: options.seeds }
   limits = Limits { max_running: options.jobs, time_limit: options.time_limit }
   (swept, received) = sockets.until_signal([:int, :term, :hup], stop_grace, () => {
-    sockets.receive_signals([:cont], resumes => {
-      sweep.run(options.simulator.setting(), runs, limits, resumes)
-    })
+    run_sweep(options.simulator.setting(), runs, limits)
   })
 
   exit_code = print_report(swept, runs.seeds) catch e {

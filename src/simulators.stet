@@ -1,6 +1,7 @@
 // The simulator processes that are running. Each holds its ticket until it has ended.
 import children { Children }
 import exec
+import net { ConnId }
 import sockets { SignalQueue }
 import system
 import tasks
@@ -11,6 +12,7 @@ import ./plan { Run }
 pub type Simulators {
   pub readonly time_limit: Duration,
   pub readonly suspensions: Size = 0,  // How many times the sweep has been found to be resumed.
+  error_pipe: ConnId,
   processes: Children<Run>,
   running: Map<Run, Running>,
 }
@@ -25,9 +27,9 @@ type Running {
 
 pub data Ended { ticket: Ticket, outcome: Outcome, status: exec.ExitStatus, was_suspended: Bool }
 
-pub fn Simulators.new(time_limit: Duration) -> Simulators {
+pub fn Simulators.new(time_limit: Duration, error_pipe: ConnId) -> Simulators {
   // A simulator isn't sent any input, so there's no need for room to queue it.
-  Simulators { time_limit, processes: Children<Run>.new(0), running: Map() }
+  Simulators { time_limit, error_pipe, processes: Children<Run>.new(0), running: Map() }
 }
 
 pub spec fn Simulators.runs(self) -> [Run] { @running.keys() }
@@ -125,7 +127,13 @@ pub fn Simulators.launch(edit self, program: Setting, take ticket: Ticket, resum
   // In a tree, a run hasn't ended until all that it started is gone. So a wrapper script that times
   // out can't leave its simulation running beside the next one. A helper such as `tee` ends just
   // after the simulator does, so only the run's own time limit cuts one short.
-  options = exec.Start { output: :pipe, error: :inherit, group: :tree(@time_limit) }
+  options = exec.Start {
+    output: :pipe,
+    error: :conn(@error_pipe),
+    group: :tree(@time_limit),
+    input_permit: exec.any_input(),  // Any `:conn` needs this, though a writing end can't be read.
+  }
+
   started = exec.start(command_for(program, run), options)
   if not @processes.add(run, started, @time_limit) { panic("a run has only one process") }
 }
@@ -200,7 +208,7 @@ pub fn Simulators.next_ended(edit self, resumes: SignalQueue) -> Ended? {
           was_suspended,
         }
       }
-      :error(_, _) | :writable(_) => panic("only standard output is a pipe")
+      :error(_, _) | :writable(_) => panic("`children` only has the standard output")
     }
   }
 }

@@ -9,7 +9,9 @@ with Exec, Scripts = FakeExec.new(), Net = FakeStreams.new(), Signals = FakeSign
 fn outcome_when_seen_after(pause: Duration) -> Outcome? {
   sockets.receive_signals([:cont], resumes => {
     Exec.register("cell", Script { steps: [:sleep(1s), :stdout("lasted\n")] })
-    var book = Ledger.new(Plan { from: 1, to: 1, step: 1, seeds: 1 }, 1), pool = Simulators.new(1m)
+    :ok(_read_end, write_end) = Exec.pipe() else panic("a fake pipe can be made")
+    var book = Ledger.new(Plan { from: 1, to: 1, step: 1, seeds: 1 }, 1)
+    var pool = Simulators.new(1m, write_end.id())
     ticket = book.issue() else panic("the plan has a run")
     pool.launch("cell", ticket, resumes)
     _ = tasks.sleep(pause)

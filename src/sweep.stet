@@ -1,6 +1,7 @@
 // Runs a plan's simulations, a few at a time.
 import children { Children }
 import exec
+import net { ConnId }
 import sockets { SignalQueue }
 import system
 import tasks
@@ -73,8 +74,14 @@ spec fn are_in_step(book: Ledger, pool: Simulators, limit: Duration) -> Bool {
 }
 
 // If the task is canceled, this kills the runs that are going, and records them as aborted.
-// `resumes` is a queue of SIGCONT.
-pub fn run(program: Setting, plan: Plan, limits: Limits, resumes: SignalQueue) -> Sweep {
+// `resumes` is a queue of SIGCONT, and the runs get `error_pipe` as their standard error.
+pub fn run(
+  program: Setting,
+  plan: Plan,
+  limits: Limits,
+  resumes: SignalQueue,
+  error_pipe: ConnId,
+) -> Sweep {
   // The processes that have been started and not yet recorded never number more than the limit.
   claim before exec.start(_, _) {
     exec.start.calls.size - Ledger.record.calls.size < limits.max_running
@@ -122,7 +129,7 @@ pub fn run(program: Setting, plan: Plan, limits: Limits, resumes: SignalQueue) -
 
   // A run shares no stream with the sweep, so whoever is at the other end can't stall or kill it.
   claim before exec.start(_, options) {
-    options.input is :default and options.output is :pipe and options.error is not :inherit
+    options.input is :default and options.output is :pipe and options.error is :conn(_)
   }
 
   // Nor can they stall the timing of the runs, as they could if this wrote anything itself.
@@ -162,7 +169,8 @@ pub fn run(program: Setting, plan: Plan, limits: Limits, resumes: SignalQueue) -
     return Sweep { outcomes: Table(), halt: :cannot_start(cause) }
   }
 
-  var book = Ledger.new(plan, limits.max_running), pool = Simulators.new(limits.time_limit)
+  var book = Ledger.new(plan, limits.max_running)
+  var pool = Simulators.new(limits.time_limit, error_pipe)
   var halt: Halt? = none
   while halt is none and not book.is_complete() {
     invariant are_in_step(book, pool, limits.time_limit)

@@ -17,7 +17,7 @@ expect_all_to_last() {
     { cat out; exit 1; }
 }
 
-each_size_runs() { for size in 1 2 3; do echo "$1" > $size; done; }
+each_size_runs() { for size in 1 2 3; do printf '%s\n' "$1" > $size; done; }
 
 # It's closed before the sweep starts, or after three lines.
 each_size_runs 'echo "seed $1" >&2; echo lasted'
@@ -48,7 +48,7 @@ exit code 0
 END
 grep -q deadlocked err || { cat err; exit 1; }
 
-echo 'head -c 500000 /dev/zero | tr "\0" x >&2; echo " overflow" >&2; exit 3' > 1
+each_size_runs 'head -c 500000 /dev/zero | tr "\0" x >&2; echo " overflow" >&2; exit 3'
 sweep --from 1 --to 1 --seeds 1 --time-limit 5s | cat > err
 diff - out <<'END'
 buffer  lasted  starved  crashed  timed out  unreadable  aborted  first failure

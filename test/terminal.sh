@@ -19,17 +19,26 @@ sweep_on_terminal() {
     echo "exit code $?" >> out' < /dev/null > screen
 }
 
-sweep_on_terminal -tostop
-grep -q "the buffer ran low" screen || { cat screen; exit 1; }
-grep -Eq "^ +2 +1 " out && grep -qx "exit code 0" out || { cat out; exit 1; }
+# With tostop, the terminal stops any background process that writes to it, but a run doesn't.
+for setting in -tostop tostop; do
+  sweep_on_terminal $setting
+  grep -q "the buffer ran low" screen || { cat screen; exit 1; }
+  grep -Eq "^ +2 +1 " out && grep -qx "exit code 0" out || { cat out; exit 1; }
+done
 
-# With tostop, the terminal stops any background process that writes to it.
+# It does stop one that asks for a password.
+cat > chatty <<'END'
+#!/bin/sh
+if [ "$1" -eq 2 ]; then printf "Password: " >&2; read -r password < /dev/tty; fi
+echo lasted
+END
 cat > expected <<'END'
 buffer  lasted  starved  crashed  timed out  unreadable  aborted  first failure
      1       1        0        0          0           0        0
      2       0        0        0          0           0        1  seed 1: aborted
 exit code 2
 END
-sweep_on_terminal tostop
+sweep_on_terminal -tostop
 diff expected out
-grep -q "stopped for using the terminal" screen || { cat screen; exit 1; }
+grep -q "Password: " screen && grep -q "stopped for using the terminal" screen ||
+  { cat screen; exit 1; }
