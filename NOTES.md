@@ -33,6 +33,8 @@
   suspension, and a freeze that sends none, such as `docker pause`, doesn't.
 - SIGTERM and SIGHUP act as Ctrl-C does. After printing its table, the sweep ends by that signal.
   Under nohup, SIGHUP is ignored. Any other fatal signal, such as Ctrl-\, ends it with no table.
+- A signal that comes once the runs are over, while the sweep waits for standard error, doesn't cut
+  the sweep short. It prints its whole report, and then ends by that signal.
 - A run that times out is killed at once, with every process that it started.
 - A *stray* is a process that outlives its run, because it can't be killed or because Stet's watcher
   of that run was killed. The sweep leaves it alone, and it takes up a slot until it's gone. If

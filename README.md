@@ -51,6 +51,7 @@ any run, the table, the recommendation or the exit code.
   8 MB. The rest is dropped, and a line in its place says so. Nothing is dropped on the way to an
   ordinary file.
 - Once the runs are over, the sweep waits to pass on what it kept, so that the table comes last.
+  After Ctrl-C, SIGTERM or SIGHUP it waits for half a second at most, and drops the rest.
 - Once it's closed, what's written there is dropped.
 
 ## What's proved

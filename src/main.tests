@@ -4,6 +4,7 @@ import net { Conn, Net }
 import tasks
 import unix { SignalKind }
 import server/scenarios { CommandResult, HostProcess, run_command, start_command, wait }
+import ./backlog { gap_notice }
 
 const heading = "buffer  lasted  starved  crashed  timed out  unreadable  aborted  first failure\n"
 
@@ -510,5 +511,40 @@ test "nothing starts without a pipe for standard error" with scenarios {
     Exec.pipe.answer_next(:failed(:too_many))
     halted = run_command("cell --from 10 --to 10 --seeds 1 --time-limit 5s")
     expect halted.exit_code == 2 and halted.stdout == heading
+  })
+}
+
+test "after a signal, a paused standard error doesn't hold back the table" with scenarios {
+  (signal, exit_code) = each((SignalKind.int, 130), (SignalKind.term, 143), (SignalKind.hup, 129))
+
+  // The signal comes during the run, or once it's over.
+  (delay, ending) = each((500ms, "seed 1: aborted\n"), (1m, "Recommended buffer size: 10\n"))
+  with_tool(() => {
+    Exec.register("cell", logging("x".repeat(100_000), says("lasted")))
+    (process, _reader, _writer) =
+      start_with_error_pipe("cell --from 10 --to 10 --seeds 1 --time-limit 5s")
+    wait(delay)
+    process.signal(signal)
+    expect process.wait_for_exit(1s) == exit_code
+    expect process.stdout().ends_with(ending)
+  })
+}
+
+test "after a signal, a reader that's a little slow gets everything, or else a notice"
+    with scenarios {
+  (delay, is_whole) = each((100ms, true), (400ms, false))
+  with_tool(() => {
+    Exec.register("cell", logging("x".repeat(100_000), Script { steps: [:sleep(1h)] }))
+    (process, reader, _writer) =
+      start_with_error_pipe("cell --from 10 --to 10 --seeds 1 --time-limit 5s")
+    wait(1s)
+    process.signal(:int)
+    wait(delay)
+    expect read_until_quiet(reader)
+      == if is_whole {
+        concat(["x".repeat(100_000)])
+      } else {
+        concat(["x".repeat(65_536), gap_notice])
+      }
   })
 }

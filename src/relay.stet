@@ -3,13 +3,17 @@
 import exec { Exec }
 import net { Conn, ConnId, Net }
 import tasks
-import ./backlog { Backlog, max_waiting_bytes }
+import ./backlog { Backlog, gap_notice, max_waiting_bytes }
 
 // As much as a pipe usually holds.
 const max_read_bytes = 65_536
 
+// After a signal, how long standard error gets to take the backlog, and then to take a notice.
+const stop_patience = 250ms
+
 // Calls `work` with the writing end of the pipe, and then waits to pass on all that was kept. The
-// runs share the one pipe, which keeps their lines in the order that they were written.
+// runs share the one pipe, which keeps their lines in the order that they were written. If the task
+// is canceled, it only waits for a moment.
 pub fn during<R: Owned>(work: fn(ConnId) -> R) -> R {
   // A standard error that can't be had is as good as closed.
   sink = if Exec.standard_stream(:error) is :ok(stream) { stream } else { none }
@@ -20,7 +24,7 @@ pub fn during<R: Owned>(work: fn(ConnId) -> R) -> R {
 
   var (answer, kept) = tasks.race(() => work(inlet.id()), () => pass_on(source, sink))
   kept.add(last_words(source))
-  _ = flush(edit kept, sink)
+  if sink is some(stream) and not flush(edit kept, stream) { flush_briefly(kept, stream) }
   answer
 }
 
@@ -63,11 +67,21 @@ fn send(edit kept: Backlog, sink: ConnId?) {
 }
 
 // Returns false if the task was canceled before everything was passed on.
-fn flush(edit kept: Backlog, sink: ConnId?) -> Bool {
+fn flush(edit kept: Backlog, sink: ConnId) -> Bool {
   loop {
     send(edit kept, sink)
-    stream = sink else return true
     if kept.is_empty() { return true }
-    if Net.wait_for_any([], [stream]) is not :ready(_) { return false }
+    if Net.wait_for_any([], [sink]) is not :ready(_) { return false }
   }
+}
+
+fn flush_briefly(take kept: Backlog, sink: ConnId) {
+  if tasks.uncanceled(stop_patience, () => flush(edit kept, sink)) { return }
+
+  var notice = Backlog.new()
+  notice.add(gap_notice)
+  if tasks.uncanceled(stop_patience, () => flush(edit notice, sink)) { return }
+
+  // It's paused. Closing it keeps the sweep's own last message from waiting on it too.
+  Net.close(sink)
 }

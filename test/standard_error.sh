@@ -58,3 +58,16 @@ Recommended buffer size: none
 exit code 1
 END
 [ "$(tr -s x < err)" = "x overflow" ] && [ "$(wc -c < err)" -eq 500010 ] || { wc -c err; exit 1; }
+
+# After a signal, the sweep prints its table and ends, though nobody is reading.
+each_size_runs 'head -c 200000 /dev/zero >&2; : > written; sleep 30'
+mkfifo unread
+exec 3<> unread
+"$PROGRAM" sh --from 1 --to 1 --seeds 1 --time-limit 30s > out 2> unread &
+timeout 20 sh -c 'until [ -e written ]; do sleep 0.1; done'
+signaled_at=$(date +%s)
+kill -TERM $!
+code=0
+wait $! 2> /dev/null || code=$?
+[ $code -eq 143 ] && grep -q "seed 1: aborted" out || { echo "exit code $code"; cat out; exit 1; }
+[ $(($(date +%s) - signaled_at)) -le 3 ] || { echo "the sweep was slow to end"; exit 1; }
