@@ -25,10 +25,11 @@ The exit code is 0 if a size is recommended, 1 if none qualifies, 2 for a bad op
 had to halt, as when the simulator can't be started, and 3 if the report couldn't be written.
 
 ### Suspending it
-Ctrl-Z or SIGSTOP suspends the sweep, but not the runs in progress or their clocks. Nobody can tell
-afterwards when such a run ended. So if one would count as timed out, it's aborted instead, and the
-sweep halts: it prints the table so far, recommends nothing and exits with 2. A suspension that
-leaves every run within its limit changes nothing, and later runs can time out as usual.
+Ctrl-Z or SIGSTOP suspends the sweep, but not the runs in progress or their clocks, though one that
+writes a lot has to wait for it. Nobody can tell afterwards when such a run ended. So if one would
+count as timed out, it's aborted instead, and the sweep halts: it prints the table so far,
+recommends nothing and exits with 2. A suspension that leaves every run within its limit changes
+nothing, and later runs can time out as usual.
 
 ## The simulator
 Any program will do that's run as `SIMULATOR BUFFER SEED`, prints just the line `lasted` or
@@ -92,6 +93,13 @@ any run, the table, the recommendation or the exit code.
   it starts are given that long too.
 - A run is entered only after it was reported as ended, or after the call that stops them all.
 
+**Standard error**
+- A run gets no input, and its standard error is a pipe that the sweep made, never the sweep's own.
+  The code that times the runs writes no messages. That the pipe is always read is only tested.
+- What's waiting to be passed on is held in order, and takes at most 8 MB, apart from notices. None
+  is dropped for lack of room unless 4 MB has been kept, and then a notice follows it. Passing it on
+  is only tested.
+
 The compiler also refuses any code that drops a run's ticket without recording an outcome.
 
 ## Where the proofs stop
@@ -107,6 +115,7 @@ The compiler also refuses any code that drops a run's ticket without recording a
 - Timing a run, killing it at its limit, and that all that it started is gone before the next run
   takes its slot. Also that a free slot is refilled at once, and the wait for strays.
 - Noticing a suspension, and that one that leaves every run within its limit changes nothing.
+- That a slow, paused or closed standard error changes no report, what reaches it, and when.
 - Which signals halt the sweep, and that it then ends by that signal.
 - Which column counts each outcome.
 - Turning the rows into text, their order, the first failure, and the warning about a larger size.

@@ -80,6 +80,11 @@ fn main() -> u8 {
     any cli.read<Options> returned options { options.asks_for(program, runs, limits) }
   }
 
+  // The runs' standard error is the writing end of a new pipe, and not the sweep's own.
+  claim before sweep.run(error_pipe: given) {
+    any Exec.pipe returned :ok(_, write_end) { identical(given, write_end.id()) }
+  }
+
   // There's one report, which is of that sweep, for the seeds that were asked for.
   claim never uses Stdout except [cli.read, cli.report, print_report]
   claim print_report.calls.size <= 1

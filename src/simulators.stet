@@ -12,7 +12,7 @@ import ./plan { Run }
 pub type Simulators {
   pub readonly time_limit: Duration,
   pub readonly suspensions: Size = 0,  // How many times the sweep has been found to be resumed.
-  error_pipe: ConnId,
+  pub readonly error_pipe: ConnId,
   processes: Children<Run>,
   running: Map<Run, Running>,
 }

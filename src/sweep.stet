@@ -129,7 +129,10 @@ pub fn run(
 
   // A run shares no stream with the sweep, so whoever is at the other end can't stall or kill it.
   claim before exec.start(_, options) {
-    options.input is :default and options.output is :pipe and options.error is :conn(_)
+    options.input is :default
+      and options.output is :pipe
+      and options.error is :conn(given)
+      and identical(given, error_pipe)
   }
 
   // Nor can they stall the timing of the runs, as they could if this wrote anything itself.
