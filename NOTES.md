@@ -5,14 +5,11 @@
   or two. If the sweep is suspended just then, for over 30 seconds, Stet gives up on that start and
   kills it. The run may have begun, so it's aborted and the sweep halts as "suspended", even if the
   time limit is longer and the suspension should have changed nothing.
-- **Should a run that leaves a process running for good be able to pass?** A run lasts until all
-  that it started has ended, since any of it may still be simulating or printing. So that one keeps
-  its slot until the time limit and has timed out, even if the simulator itself exited or crashed at
-  once. It could instead be judged as the simulator exits, with the rest killed.
-- **Should a size be recommended when a larger one failed?** SPEC.md asks for the smallest size for
-  which every seed passed, so it is. The report warns of the larger size.
-- **Should a sweep that was cut short recommend anything?** SPEC.md doesn't say. It doesn't, since
-  the runs that were stopped might have passed at a smaller size.
+- **What should happen if a write to standard error can't help blocking?** A write to a file blocks
+  while its disk is stalled, and nothing may be dropped on the way there. A write to another user's
+  terminal, as after `su`, may block too, since Stet can't reopen it. The sweep and any run that
+  writes are held up meanwhile, so a stall as long as the time limit can still time a run out. It
+  could instead be treated as a suspension.
 
 ## Rules that must always hold
 1. A run that crashes, exceeds its time limit or prints an unreadable result is never a pass, whether
@@ -26,6 +23,10 @@
    "none", in place of the right one.
 
 ## Other rules
+- A run that leaves a process running past its limit has timed out, even if the simulator itself
+  exited or crashed at once. It keeps its slot until then.
+- A size is recommended even if a larger one failed. The report warns of the larger size.
+- A sweep that was cut short recommends nothing.
 - A run that can't be started halts the sweep, and the runs in progress are killed. They're all in
   the table as aborted. So a `--jobs` that's more than the machine allows can't rule out good sizes.
 - So does a run that the terminal stops, as it does one that asks for a password.
@@ -35,6 +36,10 @@
   Under nohup, SIGHUP is ignored. Any other fatal signal, such as Ctrl-\, ends it with no table.
 - A signal that comes once the runs are over, while the sweep waits for standard error, doesn't cut
   the sweep short. It prints its whole report, and then ends by that signal.
+- A halted sweep gives its reason after the table, and a paused standard error can hold that up.
+  After a signal, it's for a few seconds at most.
+- A standard error that refuses a write, as a full disk does, counts as closed.
+- Under `stty tostop`, a sweep in the background is suspended when it passes on what a run wrote.
 - A run that times out is killed at once, with every process that it started.
 - A *stray* is a process that outlives its run, because it can't be killed or because Stet's watcher
   of that run was killed. The sweep leaves it alone, and it takes up a slot until it's gone. If
