@@ -12,8 +12,8 @@
   could instead be treated as a suspension.
 
 ## Rules that must always hold
-1. A run that crashes, exceeds its time limit or prints an unreadable result is never a pass, whether
-   or not the sweep was suspended.
+1. A run that crashes, exceeds its time limit or prints an unreadable result is never a pass,
+   whether or not the sweep was suspended.
 2. I'm never told to use a size unless every seed passed at that size.
 3. I'm told the smallest size that held up, and "none" only if no size did.
 4. No more simulations run at once than I allowed.
