@@ -1,15 +1,12 @@
 # Notes
 
 ## Open questions
-- **Should a start that's cut off by a long suspension be tried again?** A start takes a millisecond
-  or two. If the sweep is suspended just then, for over 30 seconds, Stet gives up on that start and
-  kills it. The run may have begun, so it's aborted and the sweep halts as "suspended", even if the
-  time limit is longer and the suspension should have changed nothing.
-- **What should happen if a write to standard error can't help blocking?** A write to a file blocks
-  while its disk is stalled, and nothing may be dropped on the way there. A write to another user's
-  terminal, as after `su`, may block too, since Stet can't reopen it. The sweep and any run that
-  writes are held up meanwhile, so a stall as long as the time limit can still time a run out. It
-  could instead be treated as a suspension.
+- **Should a sweep halt if the simulator changes while it's being recorded?** The ticket only speaks
+  of a change between sweeps. But a verdict from a simulator that was rebuilt meanwhile would go in
+  the old one's record, and break rule 8. So the sweep halts (see "The record" below).
+- **Should touching the simulator halt it too?** It doesn't, since dates don't matter. But a change
+  that's made and undone again, with no run ending in between, looks just like a touch. A run that
+  read the changed file in that time is recorded, and can be reused.
 
 ## Rules that must always hold
 1. A run that crashes, exceeds its time limit or prints an unreadable result is never a pass,
@@ -17,10 +14,14 @@
 2. I'm never told to use a size unless every seed passed at that size.
 3. I'm told the smallest size that held up, and "none" only if no size did.
 4. No more simulations run at once than I allowed.
-5. Every run that was launched is in the table exactly once.
-6. A finished sweep has tried every seed at every size that I asked for, and nothing else.
+5. Every run that was launched or reused is in the table exactly once.
+6. A finished sweep's table has every seed at every size that I asked for, and nothing else.
 7. Suspending the sweep, or pausing or closing its standard error, never gets me a larger size, or
    "none", in place of the right one.
+8. A run is reused only if this same simulator gave that verdict for that size and seed, within this
+   sweep's time limit.
+9. However a sweep ends, even by SIGKILL, I can carry on from its record, and lose only the runs
+   that were in progress.
 
 ## Other rules
 - A run that leaves a process running past its limit has timed out, even if the simulator itself
@@ -51,3 +52,19 @@
   looked up in PATH. Stet holds back its own variables, whose names begin with `STET_`.
 - Sizes start at 0 or more. `--to` is swept only if a step lands on it.
 - A size's "first failure" is the one with the lowest seed.
+
+### The record
+- The simulator and what it depends on are looked at again as each run ends. If their contents have
+  changed or can't be read, that run is aborted and the sweep halts.
+- They and the record have to be ordinary files, or links to them. A simulator that isn't found in
+  PATH counts as a file that can't be read. PATH's relative folders are skipped, as they are for a
+  run.
+- A last line with no line end is dropped only if it could be the start of a run's line, apart from
+  any zero bytes that a power cut left after it. Otherwise it's a bad line, and so is a blank one.
+- The two first lines have to be whole, but the second may have lost its line end.
+- The warning about an earlier sweep also goes by the last line for each size and seed. It comes
+  after any warning about a larger size.
+- Lines are synced to the disk before the next run starts, so they survive a power cut too.
+- A write fails if another program has moved, replaced, cut or added to the record during the sweep.
+- Once a write has failed, no more lines are added. The run whose line was lost keeps its outcome in
+  the table. The sweep halts even if that was its last run, and gives this reason before any other.

@@ -55,6 +55,13 @@ any run, the table, the recommendation or the exit code.
   After Ctrl-C, SIGTERM or SIGHUP it waits for half a second at most, and drops the rest.
 - Once it's closed, what's written there is dropped.
 
+## Limits
+- A start takes a millisecond or two. If the sweep is suspended just then, for over 30 seconds, that
+  run is aborted and the sweep halts as "suspended", even if the time limit is longer.
+- A write to standard error blocks if it goes to a file on a stalled disk, and may if it goes to
+  another user's terminal, as after `su`. The sweep and any run that writes are held up meanwhile,
+  so a stall as long as the time limit can time a run out.
+
 ## What's proved
 **The answer**
 - For any table of outcomes, the size that's selected is the smallest for which every seed passed,
