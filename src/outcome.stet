@@ -12,6 +12,25 @@ pub type Outcome =
 
 pub type Crash = exit_code(Int) | signal(Int)
 
+// What the table and the record say of an outcome.
+pub table Column | heading: Str {
+  lasted         | "lasted"
+  starved        | "starved"
+  crashed        | "crashed"
+  timed_out      | "timed out"
+  unreadable     | "unreadable"
+  aborted        | "aborted"
+}
+
+pub table column_of(outcome: Outcome) -> Column {
+  :lasted     => :lasted
+  :starved    => :starved
+  :crashed(_) => :crashed
+  :timed_out  => :timed_out
+  :unreadable => :unreadable
+  :aborted    => :aborted
+}
+
 // Whether the output is just this word, with or without a line ending.
 pub spec fn says(output: [u8], word: [u8]) -> Bool {
   output == word or output == word + ['\n'] or output == word + ['\r', '\n']

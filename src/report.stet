@@ -1,26 +1,8 @@
 // Words the table of outcomes and the recommendation.
 import unicode
-import ./outcome { Outcome }
+import ./outcome { Column, Outcome, column_of }
 import ./plan { BufferSize, Run }
 import ./selection { Table }
-
-table Column | heading: Str {
-  lasted     | "lasted"
-  starved    | "starved"
-  crashed    | "crashed"
-  timed_out  | "timed out"
-  unreadable | "unreadable"
-  aborted    | "aborted"
-}
-
-table column_of(outcome: Outcome) -> Column {
-  :lasted     => :lasted
-  :starved    => :starved
-  :crashed(_) => :crashed
-  :timed_out  => :timed_out
-  :unreadable => :unreadable
-  :aborted    => :aborted
-}
 
 fn describe(outcome: Outcome) -> Text {
   match outcome {

@@ -1,0 +1,72 @@
+const header = "# Buffer sweep record for simulator c0de\nbuffer,seed,outcome,milliseconds\n"
+
+fn read(text: Str) -> Contents { parse(text, "c0de") }
+
+test "a line has the size, the seed, the column's heading and the time, rounded up" {
+  run = Run { buffer: 40, seed: 13 }
+  expect Line.of(run, :timed_out, 5002ms + 1us).text() == "40,13,timed out,5003\n"
+  expect Line.of(run, :crashed(:signal(9)), 7ms).text() == "40,13,crashed,7\n"
+  expect Line.of(run, :aborted, 0s).text() == "40,13,aborted,0\n"
+}
+
+test "an empty text is a new record" {
+  expect read("") == Contents { lines: [], size: 0, missing: header }
+  expect read(header) == Contents { lines: [], size: header.size, missing: "" }
+}
+
+test "headings that have lost their line end get it back" {
+  cut = header.trim_end()
+  expect read(cut) == Contents { lines: [], size: cut.size, missing: "\n" }
+}
+
+test "whole lines read back, wherever the next was cut off" (
+  lines: List<Line>,
+  last: Line,
+  cut: u8,
+  zeros: u8,
+  has_cr: Bool,
+) {
+  ending = if has_cr { "\r\n" } else { "\n" }
+  whole = (header + lines.map(line => line.text()).join("")).replace("\n", ending)
+  next = last.text().replace("\n", ending)
+  text = concat([whole, next.bytes[..Int(cut) % next.size], List.filled(Int(zeros), u8(0))])
+  expect parse(text, "c0de") == Contents { lines, size: whole.size, missing: "" }
+}
+
+test "the first bad line is named" {
+  bad = each(
+    "",
+    "1,1,lasted",
+    "1,1,lasted,5,",
+    "-1,1,lasted,5",
+    "1,0,lasted,5",
+    "1,1,Lasted,5",
+    "1,1,timed_out,5",
+    "1,1,lasted,-5",
+    "1,1,lasted,5.5",
+    "1,1,lasted,",
+    "1,1,lasted,99999999999999999999",
+    "1, 1,lasted,5",
+    "# a note",
+  )
+  expect read("{header}1,1,lasted,5\n{bad}\nworse\n") fails Problem.bad_line(4)
+}
+
+test "a last line that can't have been a run's isn't dropped" {
+  tail = each("call the supplier", "1,1,fine", "1,1,lasted,5,6")
+  expect read(header + tail) fails Problem.bad_line(3)
+}
+
+test "a header has to be whole, and for this simulator" {
+  expect read(
+    each("call the supplier", "\n", "# my notes\n", title + "c0")
+  ) fails Problem.not_a_record
+  expect read(header.replace("c0de", "c0df")) fails Problem.other_simulator
+  expect read(
+    header.replace(headings + "\n", each("", "buffer,seed", "1,1,lasted,5\n"))
+  ) fails Problem.bad_line(2)
+}
+
+test "no text makes it panic" (tail: List<u8>, has_header: Bool) {
+  _ = parse(concat([if has_header { header } else { "" }, tail]), "c0de") catch _ { return }
+}
