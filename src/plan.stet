@@ -17,6 +17,12 @@ pub spec fn Run.is_before(self, other: Run) -> Bool {
   @buffer < other.buffer or (@buffer == other.buffer and @seed < other.seed)
 }
 
+pub fn Plan.includes(self, run: Run) -> Bool {
+  claim result == @has(run)
+
+  run.seed <= @seeds and @from <= run.buffer <= @to and (run.buffer - @from) % @step == 0
+}
+
 pub fn Plan.first_run(self) -> Run {
   claim @has(result)
   claim every other: Run {
