@@ -1,0 +1,43 @@
+import system { FakeDisk, FakeEnv }
+import unix { FakeProcess }
+
+with Fs, Disk, FileInfo, FileControl = FakeDisk.new(), Env = FakeEnv.new()
+with Process = FakeProcess.new()
+
+fn fingerprint_of(cell: Str, model: Str, rates: Str) -> Text {
+  for (name, text) in [("cell", cell), ("model", model), ("rates", rates)] {
+    Fs.files[name] = copy text.bytes
+  }
+
+  Sources { program: "./cell", depends_on: ["model", "rates"] }.fingerprint()
+}
+
+test "the contents of each file count, and so do their order and where they end" {
+  (cell, model, rates) = each(("A", "b", "c"), ("a", "b", "C"), ("a", "c", "b"), ("a", "bc", ""))
+  expect fingerprint_of(cell, model, rates) != fingerprint_of("a", "b", "c")
+}
+
+test "names don't count" {
+  before = fingerprint_of("a", "b", "c")
+  io.rename("cell", "simulator")
+  io.rename("rates", "speeds")
+  expect Sources { program: "./simulator", depends_on: ["model", "speeds"] }.fingerprint() == before
+}
+
+// If this changed, every record that anyone has kept would be refused.
+test "a fingerprint is the SHA-256 of the files' own" {
+  expect fingerprint_of("a", "b", "c")
+    == "3a050f1d08fb8581d3d72ae727651e981043de0d6ca8e744328758f716602beb"
+}
+
+test "a name without a slash is the file that a start would find" {
+  for path in ["bin/cell", "/data/cell", "/first/cell", "/second/cell"] {
+    Fs.files[path] = []
+    if path != "/data/cell" { file_details.chmod(system.any_path(path), 0o755) }
+  }
+
+  Env.vars["PATH"] = "bin::/data:/first:/second"
+  expect locate("cell").display() == "/first/cell"
+  expect locate("bin/cell").display() == "bin/cell"
+  expect locate("other") fails io.Error { reason: :missing, .. }
+}
