@@ -3,32 +3,42 @@ import cli
 import exec { Exec }
 import io
 import sockets
+import ./history { History }
 import ./outcome
 import ./plan { BufferSize, Count, Plan, Run }
+import ./recorder { Recorder }
 import ./relay
 import ./report
 import ./selection { Table }
 import ./simulators { exited_cleanly, printed_by }
+import ./sources { Sources }
 import ./sweep { Limits, Sweep }
 
 // Runs `SIMULATOR BUFFER SEED` for each buffer size and seed, and recommends the smallest size for
 // which every run printed "lasted".
 data Options {
   simulator: cli.Setting,
-  from: BufferSize,       // the smallest buffer size
-  to: BufferSize,         // the largest buffer size
-  step: Count = 1,        // the gap between sizes
-  seeds: Count,           // try the seeds 1 to N at each size
-  time_limit: TimeLimit,  // how long one run may take, such as 30s
-  jobs: Count = 4,        // how many runs may go at once
-} where from <= to, "--from is above --to"
+  from: BufferSize,            // the smallest buffer size
+  to: BufferSize,              // the largest buffer size
+  step: Count = 1,             // the gap between sizes
+  seeds: Count,                // try the seeds 1 to N at each size
+  time_limit: TimeLimit,       // how long one run may take, such as 30s
+  jobs: Count = 4,             // how many runs may go at once
+  record: cli.File?,           // keep the runs in this file, and reuse those that it has
+  depends_on: List<cli.File>,  // a file that the simulator reads, which the record also belongs to
+}
+  where from <= to, "--from is above --to",
+    record is not none or depends_on.is_empty(), "--depends-on needs --record"
 
 type TimeLimit = Duration where it > 0s, "has to be more than 0s"
 
-Options is cli.Cli { simulator as "SIMULATOR", jobs as "-j --jobs" }
+Options is cli.Cli {
+  simulator as "SIMULATOR", jobs as "-j --jobs", depends_on as "--depends-on PATH"
+}
 
 const exit_no_size: u8 = 1
 const exit_halted: u8 = 2
+const exit_refused: u8 = 2
 const exit_output_lost: u8 = 3
 
 // How long the simulators have to die after a signal, before the sweep ends without its table.
@@ -58,9 +68,17 @@ fn print_report(swept: Sweep, seeds: Count) -> u8 {
   if recommended is none { exit_no_size } else { 0 }
 }
 
-fn run_sweep(program: Setting, runs: Plan, limits: Limits) -> Sweep {
+fn open_record(options: Options) -> (Recorder, History?) {
+  file = options.record else return (Recorder.off(), none)
+  depends_on = options.depends_on.map(source => source.path())
+  (keeper, earlier) =
+    recorder.open(file.path(), Sources { program: options.simulator.setting(), depends_on })
+  (keeper, earlier)
+}
+
+fn run_sweep(program: Setting, runs: Plan, limits: Limits, edit keeper: Recorder) -> Sweep {
   relay.during(error_pipe => sockets.receive_signals([:cont], resumes => {
-    sweep.run(program, runs, limits, resumes, error_pipe)
+    sweep.run(program, runs, limits, resumes, error_pipe, edit keeper)
   })) catch cause {
     Sweep { outcomes: Table(), halt: :cannot_start(cause) }
   }
@@ -76,7 +94,7 @@ fn main() -> u8 {
   // There's one sweep, which is the one that was asked for, and nothing else starts a process.
   claim never uses programs except [sweep.run, Exec.standard_stream, Exec.pipe]
   claim sweep.run.calls.size <= 1
-  claim before sweep.run(program, runs, limits, _, _) {
+  claim before sweep.run(program, runs, limits, _, _, _) {
     any cli.read<Options> returned options { options.asks_for(program, runs, limits) }
   }
 
@@ -88,7 +106,7 @@ fn main() -> u8 {
   // There's one report, which is of that sweep, for the seeds that were asked for.
   claim never uses Stdout except [cli.read, cli.report, print_report]
   claim print_report.calls.size <= 1
-  claim cli.read<Options> failed _ or print_report called
+  claim cli.read<Options> failed _ or recorder.open failed _ or print_report called
   claim before print_report(_, seeds) {
     any cli.read<Options> returned options { seeds == options.seeds }
   }
@@ -118,8 +136,12 @@ fn main() -> u8 {
   options = cli.read<Options>("sweep") catch e { return cli.report(e) }
   runs = Plan { from: options.from, to: options.to, step: options.step, seeds: options.seeds }
   limits = Limits { max_running: options.jobs, time_limit: options.time_limit }
+  var (keeper, _earlier) = open_record(options) catch refusal {
+    return io.report(exit_refused, "sweep: {refusal}")
+  }
+
   (swept, received) = sockets.until_signal([:int, :term, :hup], stop_grace, () => {
-    run_sweep(options.simulator.setting(), runs, limits)
+    run_sweep(options.simulator.setting(), runs, limits, edit keeper)
   })
 
   exit_code = print_report(swept, runs.seeds) catch e {

@@ -1,9 +1,13 @@
 // These tests run the real main on a simulated machine, with fake simulators.
 import exec { Orphan, Script }
 import net { Conn, Net }
+import sim
 import tasks
 import unix { SignalKind }
-import server/scenarios { CommandResult, HostProcess, run_command, start_command, wait }
+import server/scenarios {
+  CommandResult, HostProcess, main_host, read_file, remove_file, run_command, set_disk_fault,
+  start_command, wait, write_file,
+}
 import ./backlog { gap_notice }
 
 const heading = "buffer  lasted  starved  crashed  timed out  unreadable  aborted  first failure\n"
@@ -114,6 +118,7 @@ test "bad options are refused before anything runs" with scenarios {
     ("--from 1 --to 4 --seeds 1 --time-limit 1s --jobs 0", "at least 1"),
     ("--from 1 --to 4 --seeds 1 --time-limit 0s", "more than 0s"),
     ("--from 1 --to 4 --seeds 1", "--time-limit is needed"),
+    ("--from 1 --to 4 --seeds 1 --time-limit 1s --depends-on rates", "needs --record"),
   )
   with_tool(() => {
     refusal = run_command("cell {options}")
@@ -546,5 +551,148 @@ test "after a signal, a reader that's a little slow gets everything, or else a n
       } else {
         concat(["x".repeat(65_536), gap_notice])
       }
+  })
+}
+
+// The simulator has a file, as does what it depends on.
+fn with_simulator(scene: fn()) {
+  with_tool(() => {
+    write_file("cell", "version 1")
+    write_file("rates", "cycle 60")
+    scene()
+  })
+}
+
+fn recorded(options: Str) -> Text { "./cell --record runs.csv --depends-on rates {options}" }
+
+const one_run = "--from 1 --to 1 --seeds 1 --time-limit 5s"
+
+fn record_text() -> Text { read_file("runs.csv") else panic("there's a record") }
+
+// The runs' lines, without their times.
+fn recorded_runs() -> List<Text> {
+  record_text().lines()[2..].map(line => "{line.cut_last(',').0}")
+}
+
+fn expect_refusal(command: Str, reason: Str) {
+  before = read_file("runs.csv")
+  refusal = run_command(command)
+  expect refusal.exit_code == 2 and refusal.stdout == "" and refusal.stderr.contains(reason)
+  expect read_file("runs.csv") == before
+}
+
+test "each run adds a line as soon as it's judged or aborted" with scenarios {
+  sim.set_max_delay(0ms)
+  is_missing = each(true, false)
+  with_simulator(() => {
+    Exec.register("./cell", says("lasted"))
+    if not is_missing { write_file("runs.csv", "") }
+    Exec.register("./cell", says("starved"), ["11"])
+    Exec.register("./cell", Script { ..says("lasted"), code: 3 }, ["12"])
+    Exec.register("./cell", says("what?"), ["13"])
+    Exec.register("./cell", Script { steps: [:sleep(1h)] }, ["14"])
+    Exec.register("./cell", Script { steps: [:sleep(1h)] }, ["15"])
+    process = start_command(recorded("--from 10 --to 16 --seeds 1 --time-limit 5s -j 1"))
+    wait(1500ms)
+    expect record_text().starts_with("#")
+    expect record_text().lines()[1] == "buffer,seed,outcome,milliseconds"
+    expect recorded_runs() == ["10,1,lasted"]
+
+    wait(9500ms)
+    process.signal(:int)
+    expect process.wait_for_exit(1s) == 130
+    expect recorded_runs() == [
+      "10,1,lasted", "11,1,starved", "12,1,crashed", "13,1,unreadable", "14,1,timed out",
+      "15,1,aborted",
+    ]
+
+    // A kill takes a moment, and so does each of the syncs that came before the last run began.
+    times = record_text().lines()[2..].filter_map(line => line.cut_last(',').1?.to_int())
+    expect times[..4] == [1000; 4] and 5000 <= times[4] <= 5002 and 1980 <= times[5] <= 2000
+  })
+}
+
+test "a record of another simulator is refused, even if its last line was cut off" with scenarios {
+  changed = each("cell", "rates")
+  with_simulator(() => {
+    Exec.register("./cell", says("lasted"))
+    expect run_command(recorded(one_run)).exit_code == 0
+    write_file("runs.csv", record_text() + "2,1,las")
+    expect_refusal("./cell --record runs.csv {one_run}", "changed")
+    expect_refusal(recorded("--depends-on rates {one_run}"), "changed")
+
+    write_file(changed, "version 2")
+    expect_refusal(recorded(one_run), "changed")
+    expect Exec.calls.size == 1
+  })
+}
+
+test "a file that isn't a record, or has a bad line, is refused" with scenarios {
+  with_simulator(() => {
+    Exec.register("./cell", says("lasted"))
+    expect run_command(recorded(one_run)).exit_code == 0
+    write_file("runs.csv", record_text() + "oops\n2,1,las")
+    expect_refusal(recorded(one_run), "line 4")
+
+    write_file("runs.csv", "call the supplier")
+    expect_refusal(recorded(one_run), "line 1")
+    expect Exec.calls.size == 1
+  })
+}
+
+test "no record is made if a file can't be read or written" with scenarios {
+  with_simulator(() => {
+    Exec.register("./cell", says("lasted"))
+    expect_refusal(recorded("--depends-on missing {one_run}"), "missing")
+    expect_refusal(recorded("--depends-on . {one_run}"), "can't be read")
+    expect_refusal("./missing --record runs.csv {one_run}", "missing")
+    expect_refusal("missing --record runs.csv {one_run}", "missing")
+    expect_refusal("./cell --record nowhere/runs.csv {one_run}", "the record can't")
+
+    set_disk_fault(:full)
+    expect_refusal(recorded(one_run), "the record can't")
+    expect Exec.calls.is_empty()
+  })
+}
+
+test "of sweeps that start together, one gets the record and the rest are refused" with scenarios {
+  with_simulator(() => {
+    Exec.register("./cell", says("lasted"))
+    sweeps = List.filled_by(3, _ => start_command(recorded(one_run)))
+    wait(500ms)
+    expect_refusal(recorded(one_run), "in use")
+    expect sweeps.filter_map(process => process.wait_for_exit(1m)).sorted() == [0, 2, 2]
+    expect sweeps.count(process => process.stderr().contains("in use")) == 2
+    expect recorded_runs() == ["1,1,lasted"]
+  })
+}
+
+test "a write that fails halts the sweep, even at its last run" with scenarios {
+  fault: scenarios.DiskFault = each(:full, :error)
+  (seeds, row) = each(
+    (2, "     1       2        0        0          0           0        0\n"),
+    (9, "     1       2        0        0          0           0        1  seed 3: aborted\n"),
+  )
+  with_simulator(() => {
+    Exec.register("./cell", says("lasted"))
+    Exec.register("./cell", Script { steps: [:sleep(1500ms), :stdout("lasted\n")] }, ["1", "2"])
+    process = start_command(recorded("--from 1 --to 1 --seeds {seeds} --time-limit 5s -j 2"))
+    wait(1200ms)
+    set_disk_fault(fault)
+    expect process.wait_for_exit(1m) == 2
+    expect process.stdout() == heading + row
+    expect process.stderr().contains("the record couldn't be written")
+    expect recorded_runs() == ["1,1,lasted"]
+  })
+}
+
+test "a record that's removed during a sweep halts it" with scenarios {
+  with_simulator(() => {
+    Exec.register("./cell", says("lasted"))
+    process = start_command(recorded(one_run))
+    wait(500ms)
+    remove_file("runs.csv")
+    expect process.wait_for_exit(1m) == 2
+    expect process.stderr().contains("the record couldn't be written")
   })
 }

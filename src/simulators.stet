@@ -25,7 +25,8 @@ type Running {
   output: Output,
 }
 
-pub data Ended { ticket: Ticket, outcome: Outcome, status: exec.ExitStatus, was_suspended: Bool }
+pub data Ended { ticket: Ticket, outcome: Outcome, status: exec.ExitStatus, timing: Timing }
+pub data Stopped { ticket: Ticket, elapsed: Duration }
 
 pub fn Simulators.new(time_limit: Duration, error_pipe: ConnId) -> Simulators {
   // A simulator isn't sent any input, so there's no need for room to queue it.
@@ -201,12 +202,7 @@ pub fn Simulators.next_ended(edit self, resumes: SignalQueue) -> Ended? {
         was_suspended = @suspensions > running.earlier_suspensions
         timing = Timing { elapsed, was_suspended }
         verdict = outcome.judge(end, running.output.bytes, timing, @time_limit)
-        return Ended {
-          ticket: take running.ticket,
-          outcome: verdict,
-          status: end.status,
-          was_suspended,
-        }
+        return Ended { ticket: take running.ticket, outcome: verdict, status: end.status, timing }
       }
       :error(_, _) | :writable(_) => panic("`children` only has the standard output")
     }
@@ -214,11 +210,15 @@ pub fn Simulators.next_ended(edit self, resumes: SignalQueue) -> Ended? {
 }
 
 // Kills whatever is still running, and returns the tickets that haven't been given back.
-pub fn Simulators.stop(take self) -> List<Ticket> {
-  claim result.map(ticket => ticket.run) == (old self).runs()
+pub fn Simulators.stop(take self) -> List<Stopped> {
+  claim result.map(stopped => stopped.ticket.run) == (old self).runs()
 
   @processes.stop_all()
-  var tickets = List<Ticket>()
-  for _, running in take @running { tickets.push(take running.ticket) }
-  tickets
+  now = Clock.monotonic()
+  var stopped = List<Stopped>()
+  for _, running in take @running {
+    stopped.push(Stopped { ticket: take running.ticket, elapsed: now - running.started_at })
+  }
+
+  stopped
 }

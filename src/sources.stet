@@ -27,8 +27,8 @@ fn Sources.paths(self) -> List<Path> { [locate(@program)] + @depends_on }
 fn locate(program: Setting) -> Path {
   if program.has('/') { return "{program}" }
 
-  search_path: Setting = (settings.text("PATH") catch _ { none }) else "/usr/bin:/bin"
-  for folder in search_path.split_settings(":") {
+  search_path = settings.text("PATH") catch _ { fail io.Error { path: "PATH", reason: :invalid } }
+  for folder in (search_path else "/usr/bin:/bin").split_settings(":") {
     if folder.starts_with("/") and exec.which(folder.join_path(program)) is some(path) {
       return path
     }

@@ -8,6 +8,8 @@ import tasks
 import ./ledger { Ledger }
 import ./outcome { kept, says }
 import ./plan { Count, Plan, Run }
+import ./record { Line }
+import ./recorder { Recorder }
 import ./selection { Table }
 import ./simulators { Ended, Simulators, exited_cleanly, is_judgment, printed_by, was_launched }
 import ./strays { Strays }
@@ -22,6 +24,7 @@ pub type Halt =
   | no_free_slot
   | needs_terminal
   | suspended
+  | cannot_record(system.FsError)
 
 pub data Sweep { outcomes: Table, halt: Halt? }
 
@@ -81,6 +84,7 @@ pub fn run(
   limits: Limits,
   resumes: SignalQueue,
   error_pipe: ConnId,
+  edit recorder: Recorder,
 ) -> Sweep {
   // The processes that have been started and not yet recorded never number more than the limit.
   claim before exec.start(_, _) {
@@ -175,7 +179,7 @@ pub fn run(
   var book = Ledger.new(plan, limits.max_running)
   var pool = Simulators.new(limits.time_limit, error_pipe)
   var halt: Halt? = none
-  while halt is none and not book.is_complete() {
+  while halt is none and recorder.failure is none and not book.is_complete() {
     invariant are_in_step(book, pool, limits.time_limit)
     invariant holds_launched_runs(book)
     invariant are_judged(book.outcomes, limits.time_limit)
@@ -199,14 +203,22 @@ pub fn run(
       invariant are_judged(book.outcomes, limits.time_limit)
       invariant if halt is none { none_aborted(book.outcomes) } else { has_cause_to_halt(limits) }
 
-      if ended.outcome is :aborted { halt = halt else halt_for(ended.status, ended.was_suspended) }
+      if ended.outcome is :aborted {
+        halt = halt else halt_for(ended.status, ended.timing.was_suspended)
+      }
+
+      recorder.add(Line.of(ended.ticket.run, ended.outcome, ended.timing.elapsed))
       book.record(take ended.ticket, ended.outcome)
     }
 
+    // This waits for the disk, so it comes after all the runs that have ended have been timed.
+    recorder.sync()
     if is_interrupted() { halt = :interrupted }
   }
 
-  abort_running(edit book, pool)
+  abort_running(edit book, edit recorder, pool)
+  recorder.sync()
+  if recorder.failure is some(cause) { halt = :cannot_record(cause) }
   Sweep { outcomes: book.outcomes, halt }
 }
 
@@ -233,7 +245,7 @@ fn next_step(book: Ledger, strays: Strays) -> Step {
   if stray_count < free_slots { :launch } else if is_idle { :halt(:no_free_slot) } else { :wait }
 }
 
-fn abort_running(edit book: Ledger, take pool: Simulators) {
+fn abort_running(edit book: Ledger, edit recorder: Recorder, take pool: Simulators) {
   proved require every each_run: Run { pool.has(each_run) == book.running.has(each_run) }
   claim book.outcomes.size == old book.outcomes.size + (old pool).ticket_count()
   claim every each_run: Run {
@@ -242,7 +254,7 @@ fn abort_running(edit book: Ledger, take pool: Simulators) {
   }
 
   spec runs = pool.runs()
-  for at, ticket in take pool.stop() {
+  for at, stopped in take pool.stop() {
     invariant book.outcomes.size == old book.outcomes.size + at
     invariant every later in at..runs.size { book.running.has(runs[later]) }
     invariant every each_run: Run {
@@ -250,7 +262,8 @@ fn abort_running(edit book: Ledger, take pool: Simulators) {
         == if runs[..at].has(each_run) { :aborted } else { (old book).outcomes.get(each_run) }
     }
 
-    book.record(ticket, :aborted)
+    recorder.add(Line.of(stopped.ticket.run, :aborted, stopped.elapsed))
+    book.record(take stopped.ticket, :aborted)
   }
 }
 
@@ -278,6 +291,7 @@ pub Halt is Shown {
       :no_free_slot => "every slot is taken by a process that outlived its run"
       :needs_terminal => "the simulator was stopped for using the terminal"
       :suspended => "the sweep was suspended and can't tell whether a run ended in time"
+      :cannot_record(cause) => "the record couldn't be written ({cause})"
     }
   }
 }

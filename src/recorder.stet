@@ -1,0 +1,76 @@
+// Holds the record's file for the length of a sweep, and adds a line to it for each run.
+import io
+import system { FsError }
+import ./history { History }
+import ./record { Line, Problem }
+import ./sources { Sources }
+
+pub unique type Recorder {
+  log: io.Appender?,                      // This keeps other sweeps out. It's none with no record.
+  pub readonly failure: FsError? = none,  // Why a write failed.
+}
+
+pub type Refusal = unreadable_source(io.Error) | in_use | unusable(FsError) | invalid(Problem)
+
+// For a sweep with no record.
+pub fn Recorder.off() -> Recorder { Recorder { log: none } }
+
+// Also returns what the record already holds. Nothing is written until all of it has been checked.
+pub fn open(path: Path, simulator: Sources) -> (Recorder, History) {
+  fingerprint = simulator.fingerprint() catch e { fail Refusal.unreadable_source(e) }
+  take_over(path, fingerprint) catch e {
+    fail match e {
+      io.Error(error) => if error.reason is :busy {
+        Refusal.in_use
+      } else {
+        :unusable(error.reason)
+      }
+      Problem(problem) => Refusal.invalid(problem)
+    }
+  }
+}
+
+fn take_over(path: Path, fingerprint: Str) -> (Recorder, History) {
+  existed = io.exists(path)
+  var log = io.open_appender(path, wait: 0s)
+  contents = record.parse(log.file.read_all(), fingerprint)
+  mend(edit log, contents) catch e {
+    if not existed and contents.size == 0 { io.remove(path) }
+    fail e
+  }
+
+  (Recorder { log }, History.of(contents.lines))
+}
+
+// Leaves the file ready for the next line.
+fn mend(edit log: io.Appender, contents: record.Contents) {
+  if contents.size < log.size { log.cut_to(contents.size) }
+  if not contents.missing.is_empty() { log.add(contents.missing) }
+  log.sync()
+}
+
+// The line survives a kill from now on. A failed write may have left part of a line, which would
+// spoil the next, so there are no more after one.
+pub fn Recorder.add(edit self, line: Line) {
+  if @failure is none and edit @log is some(log) {
+    log.add(line.text()) catch e { @failure = e.reason }
+  }
+}
+
+// Makes the lines so far survive a power cut too.
+pub fn Recorder.sync(edit self) {
+  if edit @log is some(log) and log.synced_size < log.size {
+    log.sync() catch e { @failure = @failure else e.reason }
+  }
+}
+
+pub Refusal is Shown {
+  fn text(self) -> LogLine {
+    match self {
+      :unreadable_source(error) => "the simulator, or what it depends on, can't be read: {error}"
+      :in_use => "the record is in use by another sweep"
+      :unusable(cause) => "the record can't be read and written ({cause})"
+      :invalid(problem) => "the record can't be used: {problem}"
+    }
+  }
+}
