@@ -11,13 +11,14 @@ pub type Ledger {
   pub readonly max_running: Count,
   pub readonly outcomes: Table = Map(),
   pub readonly running: Set<Run> = Set(),
-  pub readonly next: Run?,  // The first run that hasn't had a ticket.
+  pub readonly next: Run?,  // The first run that still needs a ticket.
 }
   claim @running.size <= @max_running
-  claim if @next is some(run) { @plan.has(run) }
+  claim if @next is some(run) { @plan.has(run) and not @outcomes.has(run) }
+  claim every run, _ in @outcomes { @plan.has(run) }
   // Each run of the plan up to the next one is either running or in the table, and never both.
   claim every run: Run {
-    (@running.has(run) or @outcomes.has(run)) == (@plan.has(run) and is_issued(run, @next))
+    @running.has(run) == (@plan.has(run) and is_issued(run, @next) and not @outcomes.has(run))
   }
   claim every run in @running { not @outcomes.has(run) }
 
@@ -25,8 +26,35 @@ spec fn is_issued(run: Run, next: Run?) -> Bool {
   if next is some(first_waiting) { run.is_before(first_waiting) } else { true }
 }
 
-pub fn Ledger.new(plan: Plan, max_running: Count) -> Ledger {
-  Ledger { plan, max_running, next: plan.first_run() }
+// The reused runs are in the table from the start, and never get a ticket.
+pub fn Ledger.new(plan: Plan, max_running: Count, take reused: Table = Map()) -> Ledger {
+  proved require every run, _ in reused { plan.has(run) }
+
+  next = first_missing(plan, reused, plan.first_run())
+  Ledger { plan, max_running, outcomes: reused, next }
+}
+
+// The first run of the plan, from `start` on, that isn't in the table.
+fn first_missing(plan: Plan, outcomes: Table, start: Run?) -> Run? {
+  proved require if start is some(run) { plan.has(run) }
+  claim if result is some(run) { plan.has(run) and not outcomes.has(run) }
+  claim every run: Run {
+    if plan.has(run) and not outcomes.has(run) { is_issued(run, result) == is_issued(run, start) }
+  }
+
+  var next = start
+  while next is some(run) and outcomes.has(run) {
+    invariant if next is some(waiting) { plan.has(waiting) }
+    invariant every other: Run {
+      if plan.has(other) and not outcomes.has(other) {
+        is_issued(other, next) == is_issued(other, start)
+      }
+    }
+
+    next = plan.run_after(run)
+  }
+
+  next
 }
 
 // Returns none if every run has had its ticket, or as many are running as are allowed.
@@ -40,7 +68,7 @@ pub fn Ledger.issue(edit self) -> Ticket? {
 
   if @running.size == @max_running { return none }
   run = try @next
-  @next = @plan.run_after(run)
+  @next = first_missing(@plan, @outcomes, @plan.run_after(run))
   @running.add(run)
   Ticket { run }
 }

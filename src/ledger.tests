@@ -19,3 +19,22 @@ test "runs may end in any order" (sizes: Small, seeds: Small, jobs: Small, picks
   expect expected.size == sizes * seeds
   expect ledger.outcomes == expected
 }
+
+test "reused runs get no ticket, and the rest get theirs in order" (is_reused: [Bool; 6]) {
+  runs = List.filled_by(6, at => Run { buffer: at / 2, seed: at % 2 + 1 })
+  var reused = Table(), launched = List<Run>()
+  for at, run in runs {
+    if is_reused[at] { reused[run] = :starved }
+  }
+
+  var ledger = Ledger.new(Plan { from: 0, to: 2, step: 1, seeds: 2 }, 1, reused)
+  while ledger.issue() is some(ticket) {
+    launched.push(ticket.run)
+    ledger.record(ticket, :lasted)
+  }
+
+  expect ledger.is_complete() and launched == runs.filter(run => not reused.has(run))
+  for run in runs {
+    expect ledger.outcomes.get(run) == (reused.get(run) else :lasted)
+  }
+}

@@ -8,7 +8,7 @@ import ./outcome
 import ./plan { BufferSize, Count, Plan, Run }
 import ./recorder { Recorder }
 import ./relay
-import ./report
+import ./report { Reuse }
 import ./selection { Table }
 import ./simulators { exited_cleanly, printed_by }
 import ./sources { Sources }
@@ -44,7 +44,7 @@ const exit_output_lost: u8 = 3
 // How long the simulators have to die after a signal, before the sweep ends without its table.
 const stop_grace = 15s
 
-fn print_report(swept: Sweep, seeds: Count) -> u8 {
+fn print_report(swept: Sweep, seeds: Count, reuse: Reuse?) -> u8 {
   spec table_text = report.tabulate(swept.outcomes)
   spec selected = selection.recommend(swept.outcomes, seeds)
 
@@ -54,7 +54,7 @@ fn print_report(swept: Sweep, seeds: Count) -> u8 {
 
   // A finished one follows it with the size that was selected.
   claim if succeeds and swept.halt is none {
-    io.printed() == table_text.bytes + ['\n'] + report.advise(swept.outcomes, selected).bytes
+    io.printed() == table_text.bytes + ['\n'] + report.advise(swept.outcomes, selected, reuse).bytes
       and result == if selected is none { 1 } else { 0 }
   }
 
@@ -64,7 +64,7 @@ fn print_report(swept: Sweep, seeds: Count) -> u8 {
   }
 
   recommended = selection.recommend(swept.outcomes, seeds)
-  io.write_stdout("\n" + report.advise(swept.outcomes, recommended))
+  io.write_stdout("\n" + report.advise(swept.outcomes, recommended, reuse))
   if recommended is none { exit_no_size } else { 0 }
 }
 
@@ -76,11 +76,17 @@ fn open_record(options: Options) -> (Recorder, History?) {
   (keeper, earlier)
 }
 
-fn run_sweep(program: Setting, runs: Plan, limits: Limits, edit keeper: Recorder) -> Sweep {
+fn run_sweep(
+  program: Setting,
+  runs: Plan,
+  limits: Limits,
+  reused: Table,
+  edit keeper: Recorder,
+) -> Sweep {
   relay.during(error_pipe => sockets.receive_signals([:cont], resumes => {
-    sweep.run(program, runs, limits, resumes, error_pipe, edit keeper)
+    sweep.run(program, runs, limits, reused, resumes, error_pipe, edit keeper)
   })) catch cause {
-    Sweep { outcomes: Table(), halt: :cannot_start(cause) }
+    Sweep { outcomes: reused, halt: :cannot_start(cause) }
   }
 }
 
@@ -90,11 +96,25 @@ spec fn Options.asks_for(self, program: Setting, runs: Plan, limits: Limits) -> 
     and limits == Limits { max_running: @jobs, time_limit: @time_limit }
 }
 
+// Whether these are the runs that were picked from the record, or none if there's no record.
+spec fn is_reused(runs: Table) -> Bool {
+  (History.reusable never called and runs.is_empty())
+    or any History.reusable returned picked { identical(runs, picked) }
+}
+
+spec fn lasted_earlier(run: Run, limit: Duration) -> Bool {
+  any recorder.open returned (_, earlier) {
+    earlier.latest.get(run) is some(line)
+      and line.outcome is :lasted
+      and history.is_reusable(line, limit)
+  }
+}
+
 fn main() -> u8 {
   // There's one sweep, which is the one that was asked for, and nothing else starts a process.
   claim never uses programs except [sweep.run, Exec.standard_stream, Exec.pipe]
   claim sweep.run.calls.size <= 1
-  claim before sweep.run(program, runs, limits, _, _, _) {
+  claim before sweep.run(program, runs, limits, _, _, _, _) {
     any cli.read<Options> returned options { options.asks_for(program, runs, limits) }
   }
 
@@ -107,13 +127,13 @@ fn main() -> u8 {
   claim never uses Stdout except [cli.read, cli.report, print_report]
   claim print_report.calls.size <= 1
   claim cli.read<Options> failed _ or recorder.open failed _ or print_report called
-  claim before print_report(_, seeds) {
+  claim before print_report(_, seeds, _) {
     any cli.read<Options> returned options { seeds == options.seeds }
   }
 
-  claim before print_report(reported, _) {
+  claim before print_report(reported, _, _) {
     any sweep.run returned swept { identical(reported, swept) }
-      or (sweep.run never called and reported.outcomes.is_empty() and reported.halt is not none)
+      or (sweep.run never called and is_reused(reported.outcomes) and reported.halt is not none)
   }
 
   // The exit code is the report's, or says that the report was lost.
@@ -121,13 +141,14 @@ fn main() -> u8 {
   claim if print_report failed _ { result == 3 }
 
   // Nobody is told to use a size outside their range, or one at which any seed's process did
-  // anything but say that it lasted and exit cleanly.
-  claim before report.advise(_, recommended) {
+  // anything but say that it lasted and exit cleanly, unless the record has it as lasting in time.
+  claim before report.advise(_, recommended, _) {
     if recommended is some(buffer) {
       any cli.read<Options> returned options {
         options.from <= buffer <= options.to and every seed in 1..=options.seeds {
           run = Run { buffer, seed }
-          exited_cleanly(run) and outcome.says(printed_by(run), "lasted")
+          (exited_cleanly(run) and outcome.says(printed_by(run), "lasted"))
+            or lasted_earlier(run, options.time_limit)
         }
       }
     }
@@ -136,15 +157,22 @@ fn main() -> u8 {
   options = cli.read<Options>("sweep") catch e { return cli.report(e) }
   runs = Plan { from: options.from, to: options.to, step: options.step, seeds: options.seeds }
   limits = Limits { max_running: options.jobs, time_limit: options.time_limit }
-  var (keeper, _earlier) = open_record(options) catch refusal {
+  var (keeper, earlier) = open_record(options) catch refusal {
     return io.report(exit_refused, "sweep: {refusal}")
   }
 
+  reused = if earlier is some(kept) { kept.reusable(runs, limits.time_limit) } else { Table() }
   (swept, received) = sockets.until_signal([:int, :term, :hup], stop_grace, () => {
-    run_sweep(options.simulator.setting(), runs, limits, edit keeper)
+    run_sweep(options.simulator.setting(), runs, limits, reused, edit keeper)
   })
 
-  exit_code = print_report(swept, runs.seeds) catch e {
+  reuse: Reuse? = if take earlier is some(kept) {
+    Reuse { count: reused.size, seeds: runs.seeds, earlier: kept }
+  } else {
+    none
+  }
+
+  exit_code = print_report(swept, runs.seeds, reuse) catch e {
     io.report(exit_output_lost, "sweep: the report was lost: {e}")
   }
 

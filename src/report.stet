@@ -1,7 +1,8 @@
 // Words the table of outcomes and the recommendation.
 import unicode
+import ./history { History }
 import ./outcome { Column, Outcome, column_of }
-import ./plan { BufferSize, Run }
+import ./plan { BufferSize, Count, Run }
 import ./selection { Table }
 
 fn describe(outcome: Outcome) -> Text {
@@ -70,21 +71,35 @@ pub fn tabulate(outcomes: Table) -> Text {
   unicode.format_table(lines, List.filled(1 + counts.size, unicode.Align.right))
 }
 
-pub fn advise(outcomes: Table, recommended: BufferSize?) -> Text {
+// What a sweep took from its record.
+pub data Reuse { count: Size, seeds: Count, earlier: History }
+
+pub fn advise(outcomes: Table, recommended: BufferSize?, reuse: Reuse? = none) -> Text {
   // The last line names the size, or says that there's none.
   claim if recommended is some(chosen) {
     line = "Recommended buffer size: {chosen}\n"
     result == line or result.ends_with("\n{line}")
+  } else if reuse is some(used) {
+    result == "Reused {used.count} of {outcomes.size} runs.\nRecommended buffer size: none\n"
   } else {
     result == "Recommended buffer size: none\n"
   }
 
-  chosen = recommended else return "Recommended buffer size: none\n"
-  advice = "Recommended buffer size: {chosen}\n"
+  var advice = ""
+  if reuse is some(used) { advice.add("Reused {used.count} of {outcomes.size} runs.\n") }
+
+  chosen = recommended else return advice + "Recommended buffer size: none\n"
   failed_above = outcomes.filter_map((run, outcome) => {
     if run.buffer > chosen and outcome is not :lasted { run.buffer } else { none }
   })
 
-  larger = failed_above.min() else return advice
-  "Warning: a run failed at the larger size {larger}.\n{advice}"
+  if failed_above.min() is some(larger) {
+    advice.add("Warning: a run failed at the larger size {larger}.\n")
+  }
+
+  if reuse is some(used) and used.earlier.starved_above(chosen, used.seeds) is some(seed) {
+    advice.add("Warning: size {chosen} starved with seed {seed} in an earlier sweep.\n")
+  }
+
+  advice + "Recommended buffer size: {chosen}\n"
 }

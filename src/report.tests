@@ -1,3 +1,5 @@
+import ./record { Line }
+
 fn table_of(runs: [(BufferSize, Int, Outcome)]) -> Table {
   Map.of(runs, ((buffer, seed, outcome)) => (Run { buffer, seed }, outcome))
 }
@@ -29,4 +31,16 @@ test "the advice warns of a failure above the recommended size, but not of one b
     == "Recommended buffer size: 2\n"
   expect advise(table_of([(4, 1, :starved), (2, 1, :lasted), (3, 1, :timed_out)]), 2)
     == "Warning: a run failed at the larger size 3.\nRecommended buffer size: 2\n"
+}
+
+test "with a record, the count comes first, and its warning just before the recommendation" {
+  starved = Line { run: Run { buffer: 2, seed: 7 }, outcome: :starved, milliseconds: 5 }
+  reuse = Reuse { count: 1, seeds: 1, earlier: History.of([starved]) }
+  expect advise(table_of([(2, 1, :lasted), (3, 1, :starved)]), 2, reuse) == """
+    Reused 1 of 2 runs.
+    Warning: a run failed at the larger size 3.
+    Warning: size 2 starved with seed 7 in an earlier sweep.
+    Recommended buffer size: 2
+
+    """
 }

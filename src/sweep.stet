@@ -34,9 +34,13 @@ type Step = launch | wait | halt(Halt)
 // How long strays may hold every slot before the sweep halts. A large process takes a while to die.
 const stray_patience = 10s
 
-spec fn are_judged(outcomes: Table, limit: Duration) -> Bool {
+spec fn are_judged(outcomes: Table, reused: Table, limit: Duration) -> Bool {
   every each_run, entry in outcomes {
-    entry is :aborted or is_judgment(entry, each_run, kept(printed_by(each_run)), limit)
+    if reused.has(each_run) {
+      reused.get(each_run) == entry
+    } else {
+      entry is :aborted or is_judgment(entry, each_run, kept(printed_by(each_run)), limit)
+    }
   }
 }
 
@@ -56,17 +60,22 @@ spec fn has_cause_to_halt(limits: Limits) -> Bool {
     or is_blocked_by_strays(limits.max_running)
 }
 
-spec fn holds_launched_runs(book: Ledger) -> Bool {
+spec fn holds_launched_runs(book: Ledger, reused: Table) -> Bool {
   every each_run: Run {
-    was_launched(each_run) == (book.outcomes.has(each_run) or book.running.has(each_run))
+    if reused.has(each_run) {
+      book.outcomes.has(each_run) and not was_launched(each_run)
+    } else {
+      was_launched(each_run) == (book.outcomes.has(each_run) or book.running.has(each_run))
+    }
   }
 }
 
 // The ledger and the pool agree with each other, and with what the processes have done so far.
-spec fn are_in_step(book: Ledger, pool: Simulators, limit: Duration) -> Bool {
-  exec.start.calls.size == book.outcomes.size + book.running.size
-    and Ledger.record.calls.size == book.outcomes.size
-    and simulators.exit_count() == book.outcomes.size
+spec fn are_in_step(book: Ledger, pool: Simulators, reused: Table, limit: Duration) -> Bool {
+  recorded = book.outcomes.size - reused.size
+  exec.start.calls.size == recorded + book.running.size
+    and Ledger.record.calls.size == recorded
+    and simulators.exit_count() == recorded
     and pool.ticket_count() == book.running.size
     and pool.time_limit == limit
     and (pool.suspensions > 0) == (simulators.was_resumed returned true)
@@ -77,15 +86,19 @@ spec fn are_in_step(book: Ledger, pool: Simulators, limit: Duration) -> Bool {
 }
 
 // If the task is canceled, this kills the runs that are going, and records them as aborted.
-// `resumes` is a queue of SIGCONT, and the runs get `error_pipe` as their standard error.
+// `resumes` is a queue of SIGCONT, and the runs get `error_pipe` as their standard error. The
+// `reused` runs go in the table without being launched.
 pub fn run(
   program: Setting,
   plan: Plan,
   limits: Limits,
+  reused: Table,
   resumes: SignalQueue,
   error_pipe: ConnId,
   edit recorder: Recorder,
 ) -> Sweep {
+  proved require every each_run, entry in reused { plan.has(each_run) and entry is not :aborted }
+
   // The processes that have been started and not yet recorded never number more than the limit.
   claim before exec.start(_, _) {
     exec.start.calls.size - Ledger.record.calls.size < limits.max_running
@@ -149,22 +162,26 @@ pub fn run(
     after exec.start returned _ { Children<Run>.wait called }
   }
 
-  // The table has one entry for each run that was launched, even if the sweep was halted.
-  claim result.outcomes.size == exec.start.calls.size
-  claim every each_run: Run { result.outcomes.has(each_run) == was_launched(each_run) }
+  // The table has one entry for each run that was launched or reused, even if the sweep was halted.
+  claim result.outcomes.size == exec.start.calls.size + reused.size
+  claim every each_run: Run {
+    result.outcomes.has(each_run) == (was_launched(each_run) or reused.has(each_run))
+  }
+
+  claim every each_run, _ in reused { not was_launched(each_run) }
 
   // A sweep that wasn't halted has an outcome for each run of the plan, and for no other.
   claim if result.halt is none {
     every each_run: Run { result.outcomes.has(each_run) == plan.has(each_run) }
   }
 
-  // A run's entry is the judgment of that run, or else aborted.
-  claim are_judged(result.outcomes, limits.time_limit)
+  // A reused run's entry is as it was. Any other is the judgment of that run, or else aborted.
+  claim are_judged(result.outcomes, reused, limits.time_limit)
 
-  // No run is entered as a pass unless its own process exited with 0, left nothing behind, and
-  // printed the verdict and nothing else.
+  // No launched run is entered as a pass unless its own process exited with 0, left nothing behind,
+  // and printed the verdict and nothing else.
   claim every each_run, entry in result.outcomes {
-    if entry is :lasted {
+    if entry is :lasted and not reused.has(each_run) {
       exited_cleanly(each_run) and says(printed_by(each_run), "lasted")
     }
   }
@@ -173,16 +190,16 @@ pub fn run(
   claim if result.halt is none { none_aborted(result.outcomes) } else { has_cause_to_halt(limits) }
 
   strays = Strays.watch() catch cause {
-    return Sweep { outcomes: Table(), halt: :cannot_start(cause) }
+    return Sweep { outcomes: reused, halt: :cannot_start(cause) }
   }
 
-  var book = Ledger.new(plan, limits.max_running)
+  var book = Ledger.new(plan, limits.max_running, reused)
   var pool = Simulators.new(limits.time_limit, error_pipe)
   var halt: Halt? = none
   while halt is none and recorder.failure is none and not book.is_complete() {
-    invariant are_in_step(book, pool, limits.time_limit)
-    invariant holds_launched_runs(book)
-    invariant are_judged(book.outcomes, limits.time_limit)
+    invariant are_in_step(book, pool, reused, limits.time_limit)
+    invariant holds_launched_runs(book, reused)
+    invariant are_judged(book.outcomes, reused, limits.time_limit)
     invariant if halt is none { none_aborted(book.outcomes) } else { has_cause_to_halt(limits) }
 
     match next_step(book, strays) {
@@ -198,9 +215,9 @@ pub fn run(
     }
 
     while pool.next_ended(resumes) is some(ended) {
-      invariant are_in_step(book, pool, limits.time_limit)
-      invariant holds_launched_runs(book)
-      invariant are_judged(book.outcomes, limits.time_limit)
+      invariant are_in_step(book, pool, reused, limits.time_limit)
+      invariant holds_launched_runs(book, reused)
+      invariant are_judged(book.outcomes, reused, limits.time_limit)
       invariant if halt is none { none_aborted(book.outcomes) } else { has_cause_to_halt(limits) }
 
       if ended.outcome is :aborted {
