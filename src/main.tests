@@ -823,3 +823,35 @@ test "a record that was edited by hand carries on" with scenarios {
     expect run_command(command).stdout.contains("Reused 2 of 2 runs.")
   })
 }
+
+test "no verdict is kept from a simulator that changed during the sweep" with scenarios {
+  (name, is_removed) = (each("cell", "rates"), each(true, false))
+  with_simulator(() => {
+    Exec.register("./cell", says("lasted"))
+    original = read_file(name) else panic("it was just written")
+    command = recorded("--from 1 --to 1 --seeds 3 --time-limit 5s -j 1")
+    process = start_command(command)
+    wait(1500ms)
+    if is_removed { remove_file(name) } else { write_file(name, original.upper_ascii()) }
+    expect process.wait_for_exit(1m) == 2
+    expect process.stdout()
+      == heading
+        + "     1       1        0        0          0           0        1  seed 2: aborted\n"
+    expect process.stderr().contains("changed")
+    expect recorded_runs() == ["1,1,lasted", "1,2,aborted"]
+
+    write_file(name, original)
+    expect run_command(command).stdout.contains("Reused 1 of 3 runs.")
+  })
+}
+
+test "saving the same contents during a sweep changes nothing" with scenarios {
+  with_simulator(() => {
+    Exec.register("./cell", says("lasted"))
+    process = start_command(recorded(one_run))
+    wait(500ms)
+    remove_file("rates")
+    write_file("rates", "cycle 60")
+    expect process.wait_for_exit(1m) == 0
+  })
+}

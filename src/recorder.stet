@@ -3,22 +3,23 @@ import io
 import system { FsError }
 import ./history { History }
 import ./record { Line, Problem }
-import ./sources { Sources }
+import ./sources { Sources, Watch }
 
 pub unique type Recorder {
-  log: io.Appender?,                      // This keeps other sweeps out. It's none with no record.
+  log: io.Appender?,  // This keeps other sweeps out. It's none with no record.
+  simulator: Watch?,
   pub readonly failure: FsError? = none,  // Why a write failed.
 }
 
 pub type Refusal = unreadable_source(io.Error) | in_use | unusable(FsError) | invalid(Problem)
 
 // For a sweep with no record.
-pub fn Recorder.off() -> Recorder { Recorder { log: none } }
+pub fn Recorder.off() -> Recorder { Recorder { log: none, simulator: none } }
 
 // Also returns what the record already holds. Nothing is written until all of it has been checked.
-pub fn open(path: Path, simulator: Sources) -> (Recorder, History) {
-  fingerprint = simulator.fingerprint() catch e { fail Refusal.unreadable_source(e) }
-  take_over(path, fingerprint) catch e {
+pub fn open(path: Path, files: Sources) -> (Recorder, History) {
+  simulator = Watch.new(files) catch e { fail Refusal.unreadable_source(e) }
+  take_over(path, simulator) catch e {
     fail match e {
       io.Error(error) => if error.reason is :busy {
         Refusal.in_use
@@ -30,16 +31,16 @@ pub fn open(path: Path, simulator: Sources) -> (Recorder, History) {
   }
 }
 
-fn take_over(path: Path, fingerprint: Str) -> (Recorder, History) {
+fn take_over(path: Path, take simulator: Watch) -> (Recorder, History) {
   existed = io.exists(path)
   var log = io.open_appender(path, wait: 0s)
-  contents = record.parse(log.file.read_all(), fingerprint)
+  contents = record.parse(log.file.read_all(), simulator.fingerprint)
   mend(edit log, contents) catch e {
     if not existed and contents.size == 0 { io.remove(path) }
     fail e
   }
 
-  (Recorder { log }, History.of(contents.lines))
+  (Recorder { log, simulator }, History.of(contents.lines))
 }
 
 // Leaves the file ready for the next line.
@@ -47,6 +48,11 @@ fn mend(edit log: io.Appender, contents: record.Contents) {
   if contents.size < log.size { log.cut_to(contents.size) }
   if not contents.missing.is_empty() { log.add(contents.missing) }
   log.sync()
+}
+
+// Whether the simulator is no longer the one that the record belongs to.
+pub fn Recorder.simulator_has_changed(edit self) -> Bool {
+  if edit @simulator is some(watch) { watch.has_changed() } else { false }
 }
 
 // The line survives a kill from now on. A failed write may have left part of a line, which would

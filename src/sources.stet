@@ -5,11 +5,59 @@ import file_details
 import io
 import settings
 import sha256 { Sha256 }
+import system { FileTime }
 
 pub data Sources { program: Setting, depends_on: List<Path> }
 
+// Notices a change to a simulator's contents, without reading them all every time.
+pub type Watch {
+  pub readonly fingerprint: Text,
+  sources: Sources,
+  stamps: List<Stamp>,
+  is_spoiled: Bool = false,
+}
+
+// A file's contents can't change unless this does.
+data Stamp { device: Int, inode: Int, size: Int, modified: FileTime, changed: FileTime }
+
+pub fn Watch.new(take sources: Sources) -> Watch {
+  // The stamps come first, so that they show a change that's made while the files are being read.
+  stamps = sources.stamps()
+  Watch { fingerprint: sources.fingerprint(), sources, stamps }
+}
+
+// Files that can't be read count as changed. Once it has seen a change, it always says so.
+pub fn Watch.has_changed(edit self) -> Bool {
+  if not @is_spoiled {
+    @is_spoiled = not (@still_matches() catch _ { false })
+  }
+
+  @is_spoiled
+}
+
+fn Watch.still_matches(edit self) -> Bool {
+  stamps = @sources.stamps()
+  if stamps == @stamps { return true }
+
+  @stamps = stamps
+  @sources.fingerprint() == @fingerprint
+}
+
+fn Sources.stamps(self) -> List<Stamp> {
+  @paths().map(path => {
+    file = file_details.metadata(path, follow: true) else fail io.error(path, :missing)
+    Stamp {
+      device: file.device,
+      inode: file.inode,
+      size: file.size,
+      modified: file.modified,
+      changed: file.changed,
+    }
+  })
+}
+
 // Each file is hashed by itself first, so that it matters which file a byte is in.
-pub fn Sources.fingerprint(self) -> Text {
+fn Sources.fingerprint(self) -> Text {
   var whole = Sha256.new()
   for path in @paths() {
     var one = Sha256.new()

@@ -24,6 +24,7 @@ pub type Halt =
   | no_free_slot
   | needs_terminal
   | suspended
+  | simulator_changed
   | cannot_record(system.FsError)
 
 pub data Sweep { outcomes: Table, halt: Halt? }
@@ -56,6 +57,7 @@ spec fn has_cause_to_halt(limits: Limits) -> Bool {
   is_interrupted returned true
     or simulators.any_was_aborted()
     or simulators.was_resumed returned true
+    or Recorder.simulator_has_changed returned true
     or Strays.watch failed _
     or is_blocked_by_strays(limits.max_running)
 }
@@ -220,12 +222,17 @@ pub fn run(
       invariant are_judged(book.outcomes, reused, limits.time_limit)
       invariant if halt is none { none_aborted(book.outcomes) } else { has_cause_to_halt(limits) }
 
-      if ended.outcome is :aborted {
+      var entry = ended.outcome
+      if entry is :aborted {
         halt = halt else halt_for(ended.status, ended.timing.was_suspended)
+      } else if recorder.simulator_has_changed() {
+        // Nobody can tell which simulator this came from, so it mustn't ever be reused.
+        entry = :aborted
+        halt = halt else :simulator_changed
       }
 
-      recorder.add(Line.of(ended.ticket.run, ended.outcome, ended.timing.elapsed))
-      book.record(take ended.ticket, ended.outcome)
+      recorder.add(Line.of(ended.ticket.run, entry, ended.timing.elapsed))
+      book.record(take ended.ticket, entry)
     }
 
     // This waits for the disk, so it comes after all the runs that have ended have been timed.
@@ -308,6 +315,7 @@ pub Halt is Shown {
       :no_free_slot => "every slot is taken by a process that outlived its run"
       :needs_terminal => "the simulator was stopped for using the terminal"
       :suspended => "the sweep was suspended and can't tell whether a run ended in time"
+      :simulator_changed => "the simulator, or what it depends on, changed during the sweep"
       :cannot_record(cause) => "the record couldn't be written ({cause})"
     }
   }
