@@ -59,9 +59,12 @@
 - They and the record have to be ordinary files, or links to them. A simulator that isn't found in
   PATH counts as a file that can't be read. PATH's relative folders are skipped, as they are for a
   run.
-- A last line with no line end is dropped only if it could be the start of a run's line, apart from
-  any zero bytes that a power cut left after it. Otherwise it's a bad line, and so is a blank one.
-- The two first lines have to be whole, but the second may have lost its line end.
+- A last line with no line end is dropped only if it could be the start of a run's line. Otherwise
+  it's a bad line, and so is a blank one.
+- A line that starts as a run's would, and then has zero bytes, was cut off by a power cut. It counts
+  for nothing, and isn't refused, since that would break rule 9.
+- The two first lines have to be whole, but the second may have lost its line end. So that they
+  can't be cut off, a new record replaces an empty FILE, which needs a folder that can be written.
 - The warning about an earlier sweep also goes by the last line for each size and seed. It comes
   after any warning about a larger size.
 - Lines are synced to the disk before the next run starts, so they survive a power cut too.

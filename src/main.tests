@@ -855,3 +855,87 @@ test "saving the same contents during a sweep changes nothing" with scenarios {
     expect process.wait_for_exit(1m) == 0
   })
 }
+
+type Few = Int where 1 <= it <= 2
+data Round { from: Few, step: Few, seeds: Few, is_hasty: Bool, jobs: Jobs }
+
+test "a record changes no table, and no verdict is paid for twice" (
+  fakes: [[FakeRun; 2]; 3],
+  rounds: [Round; 3],
+) with scenarios {
+  sim.set_max_delay(0ms)
+  with_simulator(() => {
+    // A run takes 100ms or 2s, and a hasty sweep has no time for the slow ones.
+    var quick = Set<Text>(), conclusive = Set<Text>(), known = Set<Text>()
+    for size_index, row in fakes {
+      for index, fake in row {
+        words: List<Text> = ["{11 + size_index}", "{index + 1}"]
+        is_quick = fake.delay_ms % 2 == 0
+        script = script_for(FakeRun { ..fake, delay_ms: 100 })
+        delay = if is_quick { 0s } else { 2s }
+        Exec.register("./cell", Script { ..script, steps: [:sleep(delay)] + script.steps }, words)
+        if is_quick { quick.add(words.join(" ")) }
+        if (fake.behavior else :lasts) is :lasts | :starves { conclusive.add(words.join(" ")) }
+      }
+    }
+
+    for round in rounds {
+      limit = if round.is_hasty { "1s" } else { "5s" }
+      options = "--from {10 + round.from} --to 13 --step {round.step} --seeds {round.seeds} --time-limit {limit} -j {round.jobs}"
+      Exec.calls.clear()
+      plain = run_command("./cell {options}")
+      asked = Exec.calls.map(words => words[1..].join(" "))
+      in_time = asked.filter(run => quick.has(run) or not round.is_hasty)
+      needed = asked.filter(run => not (known.has(run) and in_time.has(run)))
+
+      Exec.calls.clear()
+      swept = run_command(recorded(options))
+      expect Exec.calls.map(words => words[1..].join(" ")) == needed
+      expect swept.exit_code == plain.exit_code
+      expect swept.stdout.lines().filter(line => not line.ends_with("in an earlier sweep."))
+        == plain.stdout.replace(
+          "\n\n",
+          "\n\nReused {asked.size - needed.size} of {asked.size} runs.\n",
+        ).lines()
+
+      known.retain(run => not needed.has(run))
+      known.extend(in_time.filter(run => conclusive.has(run)))
+    }
+  })
+}
+
+test "however a sweep is stopped, only the runs in progress are lost" (jobs: Jobs, hundredths: u8)
+    with scenarios {
+  signal: SignalKind? = each(:int, :kill, none)
+  with_simulator(() => {
+    Exec.register("./cell", says("lasted"))
+    command = recorded("--from 1 --to 1 --seeds 9 --time-limit 5s -j {jobs}")
+    process = start_command(command)
+    wait(Duration.from_ms(hundredths) * 10)
+    if signal is some(kind) { process.signal(kind) } else { scenarios.power_loss() }
+    _ = process.wait_for_exit(1m)
+
+    expect run_command(command).stdout
+      .starts_with(heading + "     1       9        0        0          0           0        0\n")
+    expect Exec.calls.size <= 9 + jobs
+  })
+}
+
+test "whatever fails, the record can be carried on from" with scenarios {
+  with_simulator(() => {
+    Exec.register("./cell", says("lasted"))
+    Exec.register("./cell", says("starved"), ["10", "2"])
+    command = recorded("--from 10 --to 11 --seeds 2 --time-limit 5s -j 2")
+    _ = simulate(() => run_command(command))
+
+    swept = run_command(command)
+    expect swept.exit_code == 0
+    expect swept.stdout.starts_with(
+      heading + """
+            10       1        1        0          0           0        0  seed 2: starved
+            11       2        0        0          0           0        0
+
+        """
+    )
+  })
+}

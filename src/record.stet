@@ -4,8 +4,8 @@ import ./plan { BufferSize, Count, Run }
 
 pub data Line { run: Run, outcome: Column, milliseconds: Int } where milliseconds >= 0
 
-// A record's runs, oldest first. To add more, keep `size` bytes of it, and write `missing` first.
-pub data Contents { lines: List<Line>, size: Size, missing: Text }
+// A record's runs, oldest first. `size` leaves out a last line that was cut off.
+pub data Contents { lines: List<Line>, size: Size, lacks_line_end: Bool = false }
 
 pub type Problem = not_a_record | other_simulator | bad_line(Int)
 
@@ -27,27 +27,31 @@ pub fn Line.text(self) -> Text {
   "{@run.buffer},{@run.seed},{@outcome.heading},{@milliseconds}\n"
 }
 
-// `fingerprint` is the simulator's, in hex. An empty text is a new record, which lacks its header.
-pub fn parse(text: [u8], fingerprint: Str) -> Contents {
-  if text.is_empty() {
-    return Contents { lines: [], size: 0, missing: "{title}{fingerprint}\n{headings}\n" }
-  }
+// `fingerprint` is the simulator's, in hex.
+pub fn header(fingerprint: Str) -> Text { "{title}{fingerprint}\n{headings}\n" }
 
+pub fn parse(text: [u8], fingerprint: Str) -> Contents {
   (first, after_first) = text.cut('\n')
   check_title(without_cr(first), fingerprint)
 
   (second, after_second) = (after_first else fail Problem.bad_line(2)).cut('\n')
   if without_cr(second) != headings.bytes { fail Problem.bad_line(2) }
-  var rest = after_second else return Contents { lines: [], size: text.size, missing: "\n" }
+  var rest = after_second else return Contents { lines: [], size: text.size, lacks_line_end: true }
 
-  var lines = List<Line>()
+  var lines = List<Line>(), number = 3
   while rest.cut('\n') is (line, some(after)) {
-    lines.push(parse_line(without_cr(line)) else fail Problem.bad_line(lines.size + 3))
+    if parse_line(without_cr(line)) is some(parsed) {
+      lines.push(parsed)
+    } else if not (line.has(0) and is_cut_off(line)) {
+      fail Problem.bad_line(number)
+    }
+
     rest = after
+    number += 1
   }
 
-  if not is_cut_off(rest) { fail Problem.bad_line(lines.size + 3) }
-  Contents { lines, size: text.size - rest.size, missing: "" }
+  if not is_cut_off(rest) { fail Problem.bad_line(number) }
+  Contents { lines, size: text.size - rest.size }
 }
 
 fn without_cr(line: [u8]) -> [u8] { line.strip_suffix("\r") else line }
@@ -74,9 +78,9 @@ fn parse_line(line: [u8]) -> Line? {
 }
 
 // Whether this could be the start of a run's line. Anything else may be the user's, so it mustn't
-// be dropped. A power cut can leave zeros in place of what was lost.
-fn is_cut_off(tail: [u8]) -> Bool {
-  written = without_cr(tail[..tail.find_last_where(byte => byte != 0).map(at => at + 1) else 0])
+// be dropped. A power cut can cut a line off with zeros, even if a later one reached the disk.
+fn is_cut_off(line: [u8]) -> Bool {
+  written = without_cr(line.cut(0).0)
   for at, field in written.split(',') {
     fits = match at {
       0 | 1 | 3 => field.all(byte => byte.is_digit())

@@ -34,20 +34,21 @@ pub fn open(path: Path, files: Sources) -> (Recorder, History) {
 fn take_over(path: Path, take simulator: Watch) -> (Recorder, History) {
   existed = io.exists(path)
   var log = io.open_appender(path, wait: 0s)
-  contents = record.parse(log.file.read_all(), simulator.fingerprint)
-  mend(edit log, contents) catch e {
-    if not existed and contents.size == 0 { io.remove(path) }
-    fail e
+  if log.size == 0 {
+    // A header that was added in place could be cut off, and the file would then be refused.
+    io.save(path, record.header(simulator.fingerprint)) catch e {
+      if not existed { io.remove(path) }
+      fail e
+    }
+
+    log = io.open_appender(path, wait: 0s)
   }
 
-  (Recorder { log, simulator }, History.of(contents.lines))
-}
-
-// Leaves the file ready for the next line.
-fn mend(edit log: io.Appender, contents: record.Contents) {
+  contents = record.parse(log.file.read_all(), simulator.fingerprint)
   if contents.size < log.size { log.cut_to(contents.size) }
-  if not contents.missing.is_empty() { log.add(contents.missing) }
+  if contents.lacks_line_end { log.add("\n") }
   log.sync()
+  (Recorder { log, simulator }, History.of(contents.lines))
 }
 
 // Whether the simulator is no longer the one that the record belongs to.
