@@ -33,7 +33,10 @@ data Options {
 type TimeLimit = Duration where it > 0s, "has to be more than 0s"
 
 Options is cli.Cli {
-  simulator as "SIMULATOR", jobs as "-j --jobs", depends_on as "--depends-on PATH"
+  simulator as "SIMULATOR",
+  jobs as "-j --jobs",
+  record as "--record FILE",
+  depends_on as "--depends-on PATH"
 }
 
 const exit_no_size: u8 = 1
