@@ -21,8 +21,9 @@ smallest size for which every seed lasted the shift.
 the time limit is for each run. Ctrl-C prints the table so far, with the runs that it killed as
 aborted.
 
-The exit code is 0 if a size is recommended, 1 if none qualifies, 2 for a bad option or a sweep that
-had to halt, as when the simulator can't be started, and 3 if the report couldn't be written.
+The exit code is 0 if a size is recommended, 1 if none qualifies, 2 for a bad option, a refused
+record or a sweep that had to halt, as when the simulator can't be started, and 3 if the report
+couldn't be written.
 
 ### Suspending it
 Ctrl-Z or SIGSTOP suspends the sweep, but not the runs in progress or their clocks, though one that
@@ -30,6 +31,52 @@ writes a lot has to wait for it. Nobody can tell afterwards when such a run ende
 count as timed out, it's aborted instead, and the sweep halts: it prints the table so far,
 recommends nothing and exits with 2. A suspension that leaves every run within its limit changes
 nothing, and later runs can time out as usual.
+
+## Keeping your runs
+With `--record FILE`, each run adds a line to FILE as soon as it's judged or aborted, and later
+sweeps reuse those runs. So you can add seeds, take a finer step, or carry on after Ctrl-C or a kill.
+
+    $ out/main out/cell --from 40 --to 50 --step 10 --seeds 20 --time-limit 5s --record runs.csv
+    ...
+    $ out/main out/cell --from 40 --to 50 --step 10 --seeds 10 --time-limit 5s --record runs.csv
+    buffer  lasted  starved  crashed  timed out  unreadable  aborted  first failure
+        40      10        0        0          0           0        0
+        50      10        0        0          0           0        0
+
+    Reused 20 of 20 runs.
+    Warning: size 40 starved with seed 13 in an earlier sweep.
+    Recommended buffer size: 40
+
+A missing or empty FILE starts a new record, which a spreadsheet can read. Times are rounded up.
+
+    # Buffer sweep record for simulator 2e9b010d...
+    buffer,seed,outcome,milliseconds
+    40,13,starved,2
+
+Only the last line for a size and seed counts. The run is reused if that says `lasted` or `starved`,
+with a time within this sweep's limit. Any other is launched again. Sizes and seeds that you didn't
+ask for stay out of the table, but you're warned if the recommended size starved with a higher seed.
+A halted sweep's table has all of its reused runs.
+
+You may delete runs' lines by hand between sweeps, and CR LF is accepted. A last run's line with no
+line end was cut off, and is dropped.
+
+### The same simulator
+A record belongs to the contents of the simulator's file, and of each file named by
+`--depends-on PATH`, in the order given. Repeat that option for each model or script that the
+simulator reads. Names and dates don't matter. **No other change is noticed,** such as one to a
+library, an interpreter, an environment variable or a file that you didn't name. Start a new record
+after one of those.
+
+### Trouble
+A sweep is refused before any run, and FILE is left as it was, if:
+- the simulator, or what it depends on, has changed
+- another sweep is using the record
+- FILE isn't a record, or has a bad line, which the reason names
+- one of these files can't be read, or FILE can't be written
+
+If a write fails later, or the simulator or what it depends on changes during the sweep, it halts
+and says why.
 
 ## The simulator
 Any program will do that's run as `SIMULATOR BUFFER SEED`, prints just the line `lasted` or
@@ -61,16 +108,19 @@ any run, the table, the recommendation or the exit code.
 - A write to standard error blocks if it goes to a file on a stalled disk, and may if it goes to
   another user's terminal, as after `su`. The sweep and any run that writes are held up meanwhile,
   so a stall as long as the time limit can time a run out.
+- The same goes for the record, since the sweep waits for its lines to reach the disk. It also waits
+  while it reads the simulator's files again, which it does if one is touched during the sweep.
 
 ## What's proved
 **The answer**
 - For any table of outcomes, the size that's selected is the smallest for which every seed passed,
   and none is selected only if there's no such size. A missing seed isn't a pass.
-- There's one sweep and one report, for the options as they were read. Unless a write fails, a
-  finished sweep's last line names the size that was selected for those seeds, or says "none". The
-  exit code is then 0 or 1 to match, unless a signal ends the sweep.
-- A recommended size is in the range, and each seed's process at that size exited with 0, left no
-  process that had to be killed, and printed just the line `lasted`.
+- Unless the record is refused, there's one sweep and one report, for the options as they were read.
+  Unless a write fails, a finished sweep's last line names the size that was selected for those
+  seeds, or says "none". The exit code is then 0 or 1 to match, unless a signal ends the sweep.
+- A recommended size is in the range. For each seed at that size, either the record has it as
+  `lasted` within the time limit, or its process exited with 0, left no process that had to be
+  killed, and printed just the line `lasted`.
 - A halted sweep prints nothing but its table on standard output, so it recommends nothing.
 
 **The table**
@@ -81,14 +131,25 @@ any run, the table, the recommendation or the exit code.
   printed too much.
 - A run that's known to have been in progress during a suspension is never judged to have timed out.
   If it looks late, it's aborted. Knowing which runs those are is only tested.
-- A run's entry is the judgment of its own exit and its own output, or else aborted. A sweep that
-  finishes has none aborted.
-- Each run that was launched has one entry, even after Ctrl-C, and no other run has. No entry is
-  ever changed. The rows that are made from the entries count each exactly once.
+- A launched run's entry is the judgment of its own exit and its own output, or else aborted. A
+  sweep that finishes has none aborted.
+- Each run that was launched or reused has one entry, even after Ctrl-C, and no other run has. No
+  entry is ever changed. The rows that are made from the entries count each exactly once.
 - A sweep that finishes has an entry for every seed at every size in the range, and no others.
 - A sweep halts only if it's interrupted or was suspended, a run can't be started or is stopped by
-  the terminal, or the strays (see NOTES.md) take every slot or can't be counted. A crash, a timeout
-  or unreadable output never halts it by itself.
+  the terminal, the strays (see NOTES.md) take every slot or can't be counted, the record can't be
+  written, or a recorded simulator is found to have changed. A crash, a timeout or unreadable output
+  never halts it by itself.
+
+**The record**
+- A run is reused only if it was asked for, and its last line says `lasted` or `starved` within the
+  time limit. It then has that verdict, and isn't launched. Reading the lines is only tested.
+- A record is accepted only if it begins with the fingerprint that was taken of the simulator.
+  Taking that is only tested. If a record is refused, nothing is started and there's no report.
+- Each launched run gives the record one line, with its own size, seed and outcome, before it's
+  entered in the table. A sweep that fails to write one doesn't finish.
+- A line says `aborted` unless the simulator was checked after that run had ended, and no change was
+  found. Noticing a change is only tested.
 
 **The processes**
 - A run starts only while the runs that haven't been reported as ended, together with the strays
@@ -124,6 +185,10 @@ The compiler also refuses any code that drops a run's ticket without recording a
 - Noticing a suspension, and that one that leaves every run within its limit changes nothing.
 - That a slow, paused or closed standard error changes no report, what reaches it, and when.
 - Which signals halt the sweep, and that it then ends by that signal.
+- The record's text, the time in each line, and that every run that can be reused is.
+- That a record can be carried on from after a kill, a power cut or a failing disk, that two sweeps
+  can't share one, and that one that's refused is left as it was.
+- The count of reused runs, and the warning about an earlier sweep.
 - Which column counts each outcome.
 - Turning the rows into text, their order, the first failure, and the warning about a larger size.
 - Reading the options, their defaults, and the exit code for a bad one.

@@ -29,6 +29,8 @@ spec fn is_issued(run: Run, next: Run?) -> Bool {
 // The reused runs are in the table from the start, and never get a ticket.
 pub fn Ledger.new(plan: Plan, max_running: Count, take reused: Table = Map()) -> Ledger {
   proved require every run, _ in reused { plan.has(run) }
+  claim identical(result.outcomes, old reused) and result.running.is_empty()
+  claim result.plan == plan and result.max_running == max_running
 
   next = first_missing(plan, reused, plan.first_run())
   Ledger { plan, max_running, outcomes: reused, next }

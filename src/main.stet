@@ -4,7 +4,7 @@ import exec { Exec }
 import io
 import sockets
 import ./history { History }
-import ./outcome
+import ./outcome { Outcome, column_of }
 import ./plan { BufferSize, Count, Plan, Run }
 import ./recorder { Recorder }
 import ./relay
@@ -12,7 +12,7 @@ import ./report { Reuse }
 import ./selection { Table }
 import ./simulators { exited_cleanly, printed_by }
 import ./sources { Sources }
-import ./sweep { Limits, Sweep }
+import ./sweep { Limits, Sweep, Work }
 
 // Runs `SIMULATOR BUFFER SEED` for each buffer size and seed, and recommends the smallest size for
 // which every run printed "lasted".
@@ -79,17 +79,11 @@ fn open_record(options: Options) -> (Recorder, History?) {
   (keeper, earlier)
 }
 
-fn run_sweep(
-  program: Setting,
-  runs: Plan,
-  limits: Limits,
-  reused: Table,
-  edit keeper: Recorder,
-) -> Sweep {
+fn run_sweep(program: Setting, work: Work, limits: Limits, edit keeper: Recorder) -> Sweep {
   relay.during(error_pipe => sockets.receive_signals([:cont], resumes => {
-    sweep.run(program, runs, limits, reused, resumes, error_pipe, edit keeper)
+    sweep.run(program, work, limits, resumes, error_pipe, edit keeper)
   })) catch cause {
-    Sweep { outcomes: reused, halt: :cannot_start(cause) }
+    Sweep { outcomes: work.reused, halt: :cannot_start(cause) }
   }
 }
 
@@ -105,10 +99,10 @@ spec fn is_reused(runs: Table) -> Bool {
     or any History.reusable returned picked { identical(runs, picked) }
 }
 
-spec fn lasted_earlier(run: Run, limit: Duration) -> Bool {
+spec fn is_on_record(run: Run, entry: Outcome, limit: Duration) -> Bool {
   any recorder.open returned (_, earlier) {
     earlier.latest.get(run) is some(line)
-      and line.outcome is :lasted
+      and line.outcome == column_of(entry)
       and history.is_reusable(line, limit)
   }
 }
@@ -117,8 +111,20 @@ fn main() -> u8 {
   // There's one sweep, which is the one that was asked for, and nothing else starts a process.
   claim never uses programs except [sweep.run, Exec.standard_stream, Exec.pipe]
   claim sweep.run.calls.size <= 1
-  claim before sweep.run(program, runs, limits, _, _, _, _) {
-    any cli.read<Options> returned options { options.asks_for(program, runs, limits) }
+  claim before sweep.run(program, work, limits, _, _, _) {
+    any cli.read<Options> returned options { options.asks_for(program, work.plan, limits) }
+  }
+
+  // A run is reused only if the record has that verdict within the limit.
+  claim recorder.open.calls.size <= 1
+  claim before sweep.run(_, work, limits, _, _, _) {
+    is_reused(work.reused)
+      and every run, entry in work.reused { is_on_record(run, entry, limits.time_limit) }
+  }
+
+  // A record that's refused starts nothing, and prints no report.
+  claim if recorder.open failed _ {
+    sweep.run never called and print_report never called and result == 2
   }
 
   // The runs' standard error is the writing end of a new pipe, and not the sweep's own.
@@ -151,7 +157,7 @@ fn main() -> u8 {
         options.from <= buffer <= options.to and every seed in 1..=options.seeds {
           run = Run { buffer, seed }
           (exited_cleanly(run) and outcome.says(printed_by(run), "lasted"))
-            or lasted_earlier(run, options.time_limit)
+            or is_on_record(run, :lasted, options.time_limit)
         }
       }
     }
@@ -165,12 +171,28 @@ fn main() -> u8 {
   }
 
   reused = if earlier is some(kept) { kept.reusable(runs, limits.time_limit) } else { Table() }
+  work = Work.new(runs, reused)
+  prove every run, entry in work.reused { is_on_record(run, entry, options.time_limit) }
   (swept, received) = sockets.until_signal([:int, :term, :hup], stop_grace, () => {
-    run_sweep(options.simulator.setting(), runs, limits, reused, edit keeper)
+    run_sweep(options.simulator.setting(), work, limits, edit keeper)
   })
 
+  prove every run, entry in swept.outcomes {
+    if entry is :lasted and work.reused.has(run) { is_on_record(run, :lasted, options.time_limit) }
+  }
+
+  prove every run, entry in swept.outcomes {
+    if entry is :lasted and not work.reused.has(run) {
+      exited_cleanly(run) and outcome.says(printed_by(run), "lasted")
+    }
+  }
+
+  prove if swept.halt is none {
+    every run, _ in swept.outcomes { runs.has(run) }
+  }
+
   reuse: Reuse? = if take earlier is some(kept) {
-    Reuse { count: reused.size, seeds: runs.seeds, earlier: kept }
+    Reuse { count: work.reused.size, seeds: runs.seeds, earlier: kept }
   } else {
     none
   }

@@ -31,6 +31,9 @@ pub fn Line.text(self) -> Text {
 pub fn header(fingerprint: Str) -> Text { "{title}{fingerprint}\n{headings}\n" }
 
 pub fn parse(text: [u8], fingerprint: Str) -> Contents {
+  // Another simulator's record is never accepted.
+  claim if succeeds { text.starts_with(title.bytes + fingerprint.bytes) }
+
   (first, after_first) = text.cut('\n')
   check_title(without_cr(first), fingerprint)
 

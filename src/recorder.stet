@@ -2,6 +2,7 @@
 import io
 import system { FsError }
 import ./history { History }
+import ./plan { Run }
 import ./record { Line, Problem }
 import ./sources { Sources, Watch }
 
@@ -18,6 +19,31 @@ pub fn Recorder.off() -> Recorder { Recorder { log: none, simulator: none } }
 
 // Also returns what the record already holds. Nothing is written until all of it has been checked.
 pub fn open(path: Path, files: Sources) -> (Recorder, History) {
+  claim if succeeds { result.0.log is not none and result.0.simulator is not none }
+
+  // The history is that of the text that was read, which belongs to the simulator as it is now.
+  claim before record.parse(text, fingerprint) {
+    (any io.File.read_all returned read { text == read })
+      and any Watch.new(given) returned watch {
+        identical(given, files) and fingerprint == watch.fingerprint
+      }
+  }
+
+  claim if succeeds {
+    any record.parse returned contents {
+      every run: Run {
+        result.1.latest.get(run) == history.last_line(contents.lines, run)
+      }
+    }
+  }
+
+  // A file that has anything in it isn't cut or added to until it has been accepted.
+  claim before io.Appender.cut_to(_, _) { record.parse returned _ }
+  claim before io.Appender.add(_, _) { record.parse returned _ }
+  claim before io.save(_, _, _) {
+    any io.open_appender returned log { log.size == 0 }
+  }
+
   simulator = Watch.new(files) catch e { fail Refusal.unreadable_source(e) }
   take_over(path, simulator) catch e {
     fail match e {
@@ -59,6 +85,13 @@ pub fn Recorder.simulator_has_changed(edit self) -> Bool {
 // The line survives a kill from now on. A failed write may have left part of a line, which would
 // spoil the next, so there are no more after one.
 pub fn Recorder.add(edit self, line: Line) {
+  claim if old @failure is not none { @failure == old @failure and io.Appender.add never called }
+
+  // Otherwise the line is written, or the failure is kept.
+  claim if old @log is not none and @failure is none {
+    any io.Appender.add(_, written) returned _ { written == line.text().bytes }
+  }
+
   if @failure is none and edit @log is some(log) {
     log.add(line.text()) catch e { @failure = e.reason }
   }
@@ -66,6 +99,8 @@ pub fn Recorder.add(edit self, line: Line) {
 
 // Makes the lines so far survive a power cut too.
 pub fn Recorder.sync(edit self) {
+  claim if old @failure is not none { @failure == old @failure }
+
   if edit @log is some(log) and log.synced_size < log.size {
     log.sync() catch e { @failure = @failure else e.reason }
   }

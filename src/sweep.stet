@@ -6,7 +6,7 @@ import sockets { SignalQueue }
 import system
 import tasks
 import ./ledger { Ledger }
-import ./outcome { kept, says }
+import ./outcome { Outcome, column_of, kept, says }
 import ./plan { Count, Plan, Run }
 import ./record { Line }
 import ./recorder { Recorder }
@@ -15,6 +15,18 @@ import ./simulators { Ended, Simulators, exited_cleanly, is_judgment, printed_by
 import ./strays { Strays }
 
 pub data Limits { max_running: Count, time_limit: Duration }
+
+// The runs that were asked for. Those that are reused go in the table without being launched.
+pub type Work { pub readonly plan: Plan, pub readonly reused: Table }
+  claim every each_run, entry in @reused { @plan.has(each_run) and entry is :lasted | :starved }
+
+pub fn Work.new(plan: Plan, take reused: Table) -> Work {
+  proved require every each_run, entry in reused {
+    plan.has(each_run) and entry is :lasted | :starved
+  }
+
+  Work { plan, reused }
+}
 
 // Why a sweep ended early.
 pub type Halt =
@@ -37,11 +49,9 @@ const stray_patience = 10s
 
 spec fn are_judged(outcomes: Table, reused: Table, limit: Duration) -> Bool {
   every each_run, entry in outcomes {
-    if reused.has(each_run) {
-      reused.get(each_run) == entry
-    } else {
-      entry is :aborted or is_judgment(entry, each_run, kept(printed_by(each_run)), limit)
-    }
+    reused.has(each_run)
+      or entry is :aborted
+      or is_judgment(entry, each_run, kept(printed_by(each_run)), limit)
   }
 }
 
@@ -65,7 +75,7 @@ spec fn has_cause_to_halt(limits: Limits) -> Bool {
 spec fn holds_launched_runs(book: Ledger, reused: Table) -> Bool {
   every each_run: Run {
     if reused.has(each_run) {
-      book.outcomes.has(each_run) and not was_launched(each_run)
+      book.outcomes.get(each_run) == reused.get(each_run) and not was_launched(each_run)
     } else {
       was_launched(each_run) == (book.outcomes.has(each_run) or book.running.has(each_run))
     }
@@ -77,6 +87,7 @@ spec fn are_in_step(book: Ledger, pool: Simulators, reused: Table, limit: Durati
   recorded = book.outcomes.size - reused.size
   exec.start.calls.size == recorded + book.running.size
     and Ledger.record.calls.size == recorded
+    and Recorder.add.calls.size == recorded
     and simulators.exit_count() == recorded
     and pool.ticket_count() == book.running.size
     and pool.time_limit == limit
@@ -88,19 +99,15 @@ spec fn are_in_step(book: Ledger, pool: Simulators, reused: Table, limit: Durati
 }
 
 // If the task is canceled, this kills the runs that are going, and records them as aborted.
-// `resumes` is a queue of SIGCONT, and the runs get `error_pipe` as their standard error. The
-// `reused` runs go in the table without being launched.
+// `resumes` is a queue of SIGCONT, and the runs get `error_pipe` as their standard error.
 pub fn run(
   program: Setting,
-  plan: Plan,
+  work: Work,
   limits: Limits,
-  reused: Table,
   resumes: SignalQueue,
   error_pipe: ConnId,
   edit recorder: Recorder,
 ) -> Sweep {
-  proved require every each_run, entry in reused { plan.has(each_run) and entry is not :aborted }
-
   // The processes that have been started and not yet recorded never number more than the limit.
   claim before exec.start(_, _) {
     exec.start.calls.size - Ledger.record.calls.size < limits.max_running
@@ -165,43 +172,69 @@ pub fn run(
   }
 
   // The table has one entry for each run that was launched or reused, even if the sweep was halted.
-  claim result.outcomes.size == exec.start.calls.size + reused.size
+  claim result.outcomes.size == exec.start.calls.size + work.reused.size
   claim every each_run: Run {
-    result.outcomes.has(each_run) == (was_launched(each_run) or reused.has(each_run))
+    result.outcomes.has(each_run) == (was_launched(each_run) or work.reused.has(each_run))
   }
 
-  claim every each_run, _ in reused { not was_launched(each_run) }
+  // A reused run isn't launched, and its entry is as it was.
+  claim every each_run, entry in work.reused {
+    result.outcomes.get(each_run) == entry and not was_launched(each_run)
+  }
 
   // A sweep that wasn't halted has an outcome for each run of the plan, and for no other.
   claim if result.halt is none {
-    every each_run: Run { result.outcomes.has(each_run) == plan.has(each_run) }
+    every each_run: Run { result.outcomes.has(each_run) == work.plan.has(each_run) }
   }
 
-  // A reused run's entry is as it was. Any other is the judgment of that run, or else aborted.
-  claim are_judged(result.outcomes, reused, limits.time_limit)
+  // Any other run's entry is the judgment of that run, or else aborted.
+  claim are_judged(result.outcomes, work.reused, limits.time_limit)
 
   // No launched run is entered as a pass unless its own process exited with 0, left nothing behind,
   // and printed the verdict and nothing else.
   claim every each_run, entry in result.outcomes {
-    if entry is :lasted and not reused.has(each_run) {
+    if entry is :lasted and not work.reused.has(each_run) {
       exited_cleanly(each_run) and says(printed_by(each_run), "lasted")
     }
   }
 
-  // A sweep that wasn't halted aborted nothing. No crash, timeout or bad output itself halts one.
-  claim if result.halt is none { none_aborted(result.outcomes) } else { has_cause_to_halt(limits) }
-
-  strays = Strays.watch() catch cause {
-    return Sweep { outcomes: reused, halt: :cannot_start(cause) }
+  // Each launched run gives the recorder one line, which agrees with its entry. A kill can't lose a
+  // run that's in the table, since the line comes first.
+  claim Recorder.add.calls.size == exec.start.calls.size
+  claim before Ledger.record(_, ticket, entry) {
+    last Recorder.add(_, line) returned _
+      and line.run == ticket.run
+      and line.outcome == column_of(entry)
   }
 
-  var book = Ledger.new(plan, limits.max_running, reused)
+  // Only an aborted run gets a line unless the simulator was found unchanged after it had ended.
+  claim before Recorder.add(_, line) {
+    line.outcome is :aborted
+      or (last Recorder.simulator_has_changed returned false
+        and after Children<Run>.next returned some(:exited(_, _)) {
+          Recorder.simulator_has_changed called
+        })
+  }
+
+  // A sweep that wasn't halted aborted nothing and lost no line. No crash, timeout or bad output
+  // itself halts one.
+  claim if result.halt is none {
+    none_aborted(result.outcomes) and recorder.failure is none
+  } else {
+    has_cause_to_halt(limits) or recorder.failure is not none
+  }
+
+  strays = Strays.watch() catch cause {
+    return Sweep { outcomes: work.reused, halt: :cannot_start(cause) }
+  }
+
+  var book = Ledger.new(work.plan, limits.max_running, work.reused)
   var pool = Simulators.new(limits.time_limit, error_pipe)
   var halt: Halt? = none
   while halt is none and recorder.failure is none and not book.is_complete() {
-    invariant are_in_step(book, pool, reused, limits.time_limit)
-    invariant holds_launched_runs(book, reused)
-    invariant are_judged(book.outcomes, reused, limits.time_limit)
+    invariant are_in_step(book, pool, work.reused, limits.time_limit)
+    invariant holds_launched_runs(book, work.reused)
+    invariant are_judged(book.outcomes, work.reused, limits.time_limit)
     invariant if halt is none { none_aborted(book.outcomes) } else { has_cause_to_halt(limits) }
 
     match next_step(book, strays) {
@@ -217,20 +250,16 @@ pub fn run(
     }
 
     while pool.next_ended(resumes) is some(ended) {
-      invariant are_in_step(book, pool, reused, limits.time_limit)
-      invariant holds_launched_runs(book, reused)
-      invariant are_judged(book.outcomes, reused, limits.time_limit)
+      invariant are_in_step(book, pool, work.reused, limits.time_limit)
+      invariant holds_launched_runs(book, work.reused)
+      invariant are_judged(book.outcomes, work.reused, limits.time_limit)
       invariant if halt is none { none_aborted(book.outcomes) } else { has_cause_to_halt(limits) }
 
-      var entry = ended.outcome
-      if entry is :aborted {
-        halt = halt else halt_for(ended.status, ended.timing.was_suspended)
-      } else if recorder.simulator_has_changed() {
-        // Nobody can tell which simulator this came from, so it mustn't ever be reused.
-        entry = :aborted
-        halt = halt else :simulator_changed
-      }
-
+      spec ended_run = ended.ticket.run
+      prove is_judgment(ended.outcome, ended_run, kept(printed_by(ended_run)), limits.time_limit)
+      prove are_judged(book.outcomes, work.reused, limits.time_limit)
+      (entry, reason) = settle(ended, edit recorder)
+      if halt is none { halt = reason }
       recorder.add(Line.of(ended.ticket.run, entry, ended.timing.elapsed))
       book.record(take ended.ticket, entry)
     }
@@ -269,9 +298,27 @@ fn next_step(book: Ledger, strays: Strays) -> Step {
   if stray_count < free_slots { :launch } else if is_idle { :halt(:no_free_slot) } else { :wait }
 }
 
+// A run's entry, and the reason to halt if that's aborted.
+fn settle(ended: Ended, edit recorder: Recorder) -> (Outcome, Halt?) {
+  claim (result.0 is :aborted) == (result.1 is not none)
+  claim result.0 == ended.outcome
+    or (result.0 is :aborted and Recorder.simulator_has_changed returned true)
+  claim result.0 is :aborted or last Recorder.simulator_has_changed returned false
+
+  if ended.outcome is :aborted {
+    return (:aborted, halt_for(ended.status, ended.timing.was_suspended))
+  }
+
+  // Nobody can tell which simulator such a run came from, so it mustn't ever be reused.
+  if recorder.simulator_has_changed() { return (:aborted, :simulator_changed) }
+  (ended.outcome, none)
+}
+
 fn abort_running(edit book: Ledger, edit recorder: Recorder, take pool: Simulators) {
   proved require every each_run: Run { pool.has(each_run) == book.running.has(each_run) }
   claim book.outcomes.size == old book.outcomes.size + (old pool).ticket_count()
+  claim Recorder.add.calls.size == (old pool).ticket_count()
+  claim if old recorder.failure is not none { recorder.failure is not none }
   claim every each_run: Run {
     book.outcomes.get(each_run)
       == if (old pool).has(each_run) { :aborted } else { (old book).outcomes.get(each_run) }
@@ -279,7 +326,8 @@ fn abort_running(edit book: Ledger, edit recorder: Recorder, take pool: Simulato
 
   spec runs = pool.runs()
   for at, stopped in take pool.stop() {
-    invariant book.outcomes.size == old book.outcomes.size + at
+    invariant book.outcomes.size == old book.outcomes.size + at and Recorder.add.calls.size == at
+    invariant if old recorder.failure is not none { recorder.failure is not none }
     invariant every later in at..runs.size { book.running.has(runs[later]) }
     invariant every each_run: Run {
       book.outcomes.get(each_run)
