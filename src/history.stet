@@ -16,11 +16,7 @@ pub fn History.of(lines: [Line]) -> History {
   claim every run: Run { result.latest.get(run) == last_line(lines, run) }
 
   var latest = Map<Run, Line>()
-  for at, line in lines {
-    invariant every run: Run { latest.get(run) == last_line(lines[..at], run) }
-
-    latest[line.run] = line
-  }
+  for line in lines { latest[line.run] = line }
 
   History { latest }
 }

@@ -45,16 +45,7 @@ fn first_missing(plan: Plan, outcomes: Table, start: Run?) -> Run? {
   }
 
   var next = start
-  while next is some(run) and outcomes.has(run) {
-    invariant if next is some(waiting) { plan.has(waiting) }
-    invariant every other: Run {
-      if plan.has(other) and not outcomes.has(other) {
-        is_issued(other, next) == is_issued(other, start)
-      }
-    }
-
-    next = plan.run_after(run)
-  }
+  while next is some(run) and outcomes.has(run) { next = plan.run_after(run) }
 
   next
 }

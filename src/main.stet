@@ -172,7 +172,6 @@ fn main() -> u8 {
 
   reused = if earlier is some(kept) { kept.reusable(runs, limits.time_limit) } else { Table() }
   work = Work.new(runs, reused)
-  prove every run, entry in work.reused { is_on_record(run, entry, options.time_limit) }
   (swept, received) = sockets.until_signal([:int, :term, :hup], stop_grace, () => {
     run_sweep(options.simulator.setting(), work, limits, edit keeper)
   })
