@@ -146,8 +146,8 @@ any run, the table, the recommendation or the exit code.
   time limit. It then has that verdict, and isn't launched. Reading the lines is only tested.
 - A record is accepted only if it begins with the fingerprint that was taken of the simulator.
   Taking that is only tested. If a record is refused, nothing is started and there's no report.
-- Each launched run gives the record one line, with its own size, seed and outcome, before it's
-  entered in the table. A sweep that fails to write one doesn't finish.
+- Until a write fails, each launched run adds one line, with its own size, seed and outcome, before
+  it's entered in the table. A sweep in which one fails doesn't finish.
 - A line says `aborted` unless the simulator was checked after that run had ended, and no change was
   found. Noticing a change is only tested.
 

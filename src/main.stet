@@ -122,6 +122,11 @@ fn main() -> u8 {
       and every run, entry in work.reused { is_on_record(run, entry, limits.time_limit) }
   }
 
+  // The sweep's lines go to the record that was opened.
+  claim before sweep.run(_, _, _, _, _, given) {
+    every recorder.open returned opened { identical(given, opened.0) }
+  }
+
   // A record that's refused starts nothing, and prints no report.
   claim if recorder.open failed _ {
     sweep.run never called and print_report never called and result == 2

@@ -79,6 +79,8 @@ fn take_over(path: Path, take simulator: Watch) -> (Recorder, History) {
 
 // Whether the simulator is no longer the one that the record belongs to.
 pub fn Recorder.simulator_has_changed(edit self) -> Bool {
+  claim @failure == old @failure
+
   if edit @simulator is some(watch) { watch.has_changed() } else { false }
 }
 
