@@ -61,8 +61,8 @@
   run.
 - A last line with no line end is dropped only if it could be the start of a run's line. Otherwise
   it's a bad line, and so is a blank one.
-- A line that starts as a run's would, and then has zero bytes, was cut off by a power cut. It counts
-  for nothing, and isn't refused, since that would break rule 9.
+- A line that starts as a run's would, and then has zero bytes, was cut off by a power cut. It
+  counts for nothing, and isn't refused, since that would break rule 9.
 - The two first lines have to be whole, but the second may have lost its line end. So that they
   can't be cut off, a new record replaces an empty FILE, which needs a folder that can be written.
 - The warning about an earlier sweep also goes by the last line for each size and seed. It comes

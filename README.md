@@ -34,7 +34,7 @@ nothing, and later runs can time out as usual.
 
 ## Keeping your runs
 With `--record FILE`, each run adds a line to FILE as soon as it's judged or aborted, and later
-sweeps reuse those runs. So you can add seeds, take a finer step, or carry on after Ctrl-C or a kill.
+sweeps reuse those runs. So you can add seeds, take a finer step, or carry on after Ctrl-C.
 
     $ out/main out/cell --from 40 --to 50 --step 10 --seeds 20 --time-limit 5s --record runs.csv
     ...
