@@ -1,12 +1,13 @@
 # Notes
 
 ## Open questions
-- **Should a sweep halt if the simulator changes while it's being recorded?** The ticket only speaks
-  of a change between sweeps. But a verdict from a simulator that was rebuilt meanwhile would go in
-  the old one's record, and break rule 8. So the sweep halts (see "The record" below).
-- **Should touching the simulator halt it too?** It doesn't, since dates don't matter. But a change
-  that's made and undone again, with no run ending in between, looks just like a touch. A run that
-  read the changed file in that time is recorded, and can be reused.
+- **Should one record hold the runs of several sets of `--arg` words?** The ticket doesn't say what
+  the words mean for a record. Reusing an 8-hour shift's runs for a 10-hour one would break rule 8,
+  and a run's line has no place for them. So other words are refused, as another simulator is.
+- **Should a record notice a change to a file that a word names?** With `python3 --arg cell.py`, the
+  simulator's file is python3. An edit to cell.py is only noticed with `--depends-on cell.py`, as it
+  was behind a wrapper script. The sweep can't tell which words name files that the simulator reads,
+  and a wrong guess, such as a log that it writes, would halt every recorded sweep.
 
 ## Rules that must always hold
 1. A run that crashes, exceeds its time limit or prints an unreadable result is never a pass,
@@ -18,10 +19,11 @@
 6. A finished sweep's table has every seed at every size that I asked for, and nothing else.
 7. Suspending the sweep, or pausing or closing its standard error, never gets me a larger size, or
    "none", in place of the right one.
-8. A run is reused only if this same simulator gave that verdict for that size and seed, within this
-   sweep's time limit.
+8. A run is reused only if this same simulator, with the same words, gave that verdict for that size
+   and seed, within this sweep's time limit.
 9. However a sweep ends, even by SIGKILL, I can carry on from its record, and lose only the runs
    that were in progress.
+10. Every run gets exactly my words, unchanged and in order, followed by its own size and seed.
 
 ## Other rules
 - A run that leaves a process running past its limit has timed out, even if the simulator itself
@@ -50,12 +52,14 @@
 - A verdict is in lower case with no spaces, and may end with LF, CR LF or nothing.
 - A simulator gets the sweep's folder and environment, and no input. A name without a slash is
   looked up in PATH. Stet holds back its own variables, whose names begin with `STET_`.
+- A negative number or a lone `-` doesn't look like an option, so `--arg -3` needs no `=`.
 - Sizes start at 0 or more. `--to` is swept only if a step lands on it.
 - A size's "first failure" is the one with the lowest seed.
 
 ### The record
-- The simulator and what it depends on are looked at again as each run ends. If their contents have
-  changed or can't be read, that run is aborted and the sweep halts.
+- A sweep halts if the simulator changes while it's being recorded, since a verdict from the new one
+  would go in the old one's record. It and what it depends on are looked at again as each run ends.
+  If their contents have changed or can't be read, that run is aborted.
 - They and the record have to be ordinary files, or links to them. A simulator that isn't found in
   PATH counts as a file that can't be read. PATH's relative folders are skipped, as they are for a
   run.

@@ -110,6 +110,9 @@ any run, the table, the recommendation or the exit code.
   so a stall as long as the time limit can time a run out.
 - The same goes for the record, since the sweep waits for its lines to reach the disk. It also waits
   while it reads the simulator's files again, which it does if one is touched during the sweep.
+- Touching the simulator, or what it depends on, doesn't halt a recorded sweep. A change that's made
+  and undone again, with no run ending in between, looks just like a touch. A run that read the
+  changed file in that time is recorded, and can be reused.
 
 ## What's proved
 **The answer**
