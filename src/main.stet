@@ -74,8 +74,8 @@ fn print_report(swept: Sweep, seeds: Count, reuse: Reuse?) -> u8 {
 fn open_record(options: Options) -> (Recorder, History?) {
   file = options.record else return (Recorder.off(), none)
   depends_on = options.depends_on.map(source => source.path())
-  (keeper, earlier) =
-    recorder.open(file.path(), Sources { program: options.simulator.setting(), depends_on })
+  files = Sources { program: options.simulator.setting(), words: [], depends_on }
+  (keeper, earlier) = recorder.open(file.path(), files)
   (keeper, earlier)
 }
 

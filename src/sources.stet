@@ -1,4 +1,4 @@
-// Identifies a simulator by the contents of its file, and of the files that it depends on.
+// Identifies a simulator by its words, and the contents of its file and those that it depends on.
 import codec
 import exec
 import file_details
@@ -7,7 +7,7 @@ import settings
 import sha256 { Sha256 }
 import system { FileTime }
 
-pub data Sources { program: Setting, depends_on: List<Path> }
+pub data Sources { program: Setting, words: List<Text>, depends_on: List<Path> }
 
 // Notices a change to a simulator's contents, without reading them all every time.
 pub type Watch {
@@ -63,6 +63,13 @@ fn Sources.fingerprint(self) -> Text {
     var one = Sha256.new()
     file_details.open_regular_file(path).read_with(chunk => one.add(chunk))
     whole.add(one.digest())
+  }
+
+  // With no words this adds nothing, so older records still match. The mark keeps a word from
+  // standing in for a file that has the same contents.
+  for word in @words {
+    whole.add("word")
+    whole.add(sha256.sha256(system.raw_name_bytes(word)))
   }
 
   codec.hex(whole.digest())

@@ -4,12 +4,12 @@ import unix { FakeProcess }
 with Fs, Disk, FileInfo, FileControl = FakeDisk.new(), Env = FakeEnv.new()
 with Process = FakeProcess.new()
 
-fn fingerprint_of(cell: Str, model: Str, rates: Str) -> Text {
+fn fingerprint_of(cell: Str, model: Str, rates: Str, words: [Text] = []) -> Text {
   for (name, text) in [("cell", cell), ("model", model), ("rates", rates)] {
     Fs.files[name] = copy text.bytes
   }
 
-  Sources { program: "./cell", depends_on: ["model", "rates"] }.fingerprint()
+  Sources { program: "./cell", words, depends_on: ["model", "rates"] }.fingerprint()
 }
 
 test "the contents of each file count, and so do their order and where they end" {
@@ -21,13 +21,43 @@ test "names don't count" {
   before = fingerprint_of("a", "b", "c")
   io.rename("cell", "simulator")
   io.rename("rates", "speeds")
-  expect Sources { program: "./simulator", depends_on: ["model", "speeds"] }.fingerprint() == before
+  renamed = Sources { program: "./simulator", words: [], depends_on: ["model", "speeds"] }
+  expect renamed.fingerprint() == before
 }
 
 // If this changed, every record that anyone has kept would be refused.
 test "a fingerprint is the SHA-256 of the files' own" {
   expect fingerprint_of("a", "b", "c")
     == "3a050f1d08fb8581d3d72ae727651e981043de0d6ca8e744328758f716602beb"
+}
+
+// So would every record that was kept with words.
+test "each word adds a mark and its own SHA-256" {
+  expect fingerprint_of("a", "b", "c", ["--hours", "10"])
+    == "4f2dd97185f1e5b58619023837e6ec4a349628f430b1d17db4d8d49728995e9d"
+}
+
+test "the words count, and so do their order, their number and where they end" {
+  lists: List<List<Text>> = [
+    [],
+    [""],
+    ["", ""],
+    ["a"],
+    ["a", ""],
+    ["", "a"],
+    ["a", "a"],
+    ["a", "b"],
+    ["b", "a"],
+    ["ab"],
+    ["a b"],
+  ]
+  expect Set.of(lists.map(words => fingerprint_of("a", "b", "c", words))).size == lists.size
+}
+
+test "a word can't stand in for a file" {
+  with_file = fingerprint_of("a", "b", "c")
+  with_word = Sources { program: "./cell", words: ["c"], depends_on: ["model"] }.fingerprint()
+  expect with_word != with_file
 }
 
 test "a name without a slash is the file that a start would find" {
