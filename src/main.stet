@@ -10,14 +10,15 @@ import ./recorder { Recorder }
 import ./relay
 import ./report { Reuse }
 import ./selection { Table }
-import ./simulators { exited_cleanly, printed_by }
+import ./simulators { Simulator, exited_cleanly, printed_by }
 import ./sources { Sources }
 import ./sweep { Limits, Sweep, Work }
 
-// Runs `SIMULATOR BUFFER SEED` for each buffer size and seed, and recommends the smallest size for
-// which every run printed "lasted".
+// Runs `SIMULATOR WORD... BUFFER SEED` for each buffer size and seed, and recommends the smallest
+// size for which every run printed "lasted".
 data Options {
   simulator: cli.Setting,
+  words: List<Text>,           // an argument for the simulator, as in --arg=--hours --arg 10
   from: BufferSize,            // the smallest buffer size
   to: BufferSize,              // the largest buffer size
   step: Count = 1,             // the gap between sizes
@@ -34,6 +35,7 @@ type TimeLimit = Duration where it > 0s, "has to be more than 0s"
 
 Options is cli.Cli {
   simulator as "SIMULATOR",
+  words as "--arg WORD",
   jobs as "-j --jobs",
   record as "--record FILE",
   depends_on as "--depends-on PATH"
@@ -74,21 +76,22 @@ fn print_report(swept: Sweep, seeds: Count, reuse: Reuse?) -> u8 {
 fn open_record(options: Options) -> (Recorder, History?) {
   file = options.record else return (Recorder.off(), none)
   depends_on = options.depends_on.map(source => source.path())
-  files = Sources { program: options.simulator.setting(), words: [], depends_on }
+  files = Sources { program: options.simulator.setting(), words: options.words, depends_on }
   (keeper, earlier) = recorder.open(file.path(), files)
   (keeper, earlier)
 }
 
-fn run_sweep(program: Setting, work: Work, limits: Limits, edit keeper: Recorder) -> Sweep {
+fn run_sweep(simulator: Simulator, work: Work, limits: Limits, edit keeper: Recorder) -> Sweep {
   relay.during(error_pipe => sockets.receive_signals([:cont], resumes => {
-    sweep.run(program, work, limits, resumes, error_pipe, edit keeper)
+    sweep.run(simulator, work, limits, resumes, error_pipe, edit keeper)
   })) catch cause {
     Sweep { outcomes: work.reused, halt: :cannot_start(cause) }
   }
 }
 
-spec fn Options.asks_for(self, program: Setting, runs: Plan, limits: Limits) -> Bool {
-  program == @simulator.setting()
+spec fn Options.asks_for(self, simulator: Simulator, runs: Plan, limits: Limits) -> Bool {
+  simulator.program == @simulator.setting()
+    and simulator.words == @words
     and runs == Plan { from: @from, to: @to, step: @step, seeds: @seeds }
     and limits == Limits { max_running: @jobs, time_limit: @time_limit }
 }
@@ -111,8 +114,8 @@ fn main() -> u8 {
   // There's one sweep, which is the one that was asked for, and nothing else starts a process.
   claim never uses programs except [sweep.run, Exec.standard_stream, Exec.pipe]
   claim sweep.run.calls.size <= 1
-  claim before sweep.run(program, work, limits, _, _, _) {
-    any cli.read<Options> returned options { options.asks_for(program, work.plan, limits) }
+  claim before sweep.run(simulator, work, limits, _, _, _) {
+    any cli.read<Options> returned options { options.asks_for(simulator, work.plan, limits) }
   }
 
   // A run is reused only if the record has that verdict within the limit.
@@ -169,6 +172,7 @@ fn main() -> u8 {
   }
 
   options = cli.read<Options>("sweep") catch e { return cli.report(e) }
+  simulator = Simulator { program: options.simulator.setting(), words: options.words }
   runs = Plan { from: options.from, to: options.to, step: options.step, seeds: options.seeds }
   limits = Limits { max_running: options.jobs, time_limit: options.time_limit }
   var (keeper, earlier) = open_record(options) catch refusal {
@@ -178,7 +182,7 @@ fn main() -> u8 {
   reused = if earlier is some(kept) { kept.reusable(runs, limits.time_limit) } else { Table() }
   work = Work.new(runs, reused)
   (swept, received) = sockets.until_signal([:int, :term, :hup], stop_grace, () => {
-    run_sweep(options.simulator.setting(), work, limits, edit keeper)
+    run_sweep(simulator, work, limits, edit keeper)
   })
 
   prove every run, entry in swept.outcomes {

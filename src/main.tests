@@ -1,6 +1,7 @@
 // These tests run the real main on a simulated machine, with fake simulators.
 import exec { Orphan, Script }
 import net { Conn, Net }
+import shlex
 import sim
 import tasks
 import unix { SignalKind }
@@ -119,12 +120,41 @@ test "bad options are refused before anything runs" with scenarios {
     ("--from 1 --to 4 --seeds 1 --time-limit 0s", "more than 0s"),
     ("--from 1 --to 4 --seeds 1", "--time-limit is needed"),
     ("--from 1 --to 4 --seeds 1 --time-limit 1s --depends-on rates", "needs --record"),
+    ("--from 1 --to 4 --seeds 1 --time-limit 1s --arg", "--arg"),
+    ("--arg --jobs=2 --from 1 --to 4 --seeds 1 --time-limit 1s", "--arg"),
+    ("--arg --help --from 1 --to 4 --seeds 1 --time-limit 1s", "--arg"),
   )
   with_tool(() => {
     refusal = run_command("cell {options}")
     expect refusal.exit_code == 2 and refusal.stdout == ""
     expect refusal.stderr.contains(message)
     expect Exec.calls.is_empty()
+  })
+}
+
+test "the words come in the order given, wherever they are among the options" with scenarios {
+  with_tool(() => {
+    Exec.register("python3", says("lasted"))
+    command = "--arg cell.py --from 40 --arg=--hours python3 --to 40 --seeds 2 --arg 10 -j 1"
+    expect run_command("{command} --time-limit 5s").exit_code == 0
+    expect Exec.calls.map(words => words.join("|"))
+      == ["python3|cell.py|--hours|10|40|1", "python3|cell.py|--hours|10|40|2"]
+  })
+}
+
+test "every run gets exactly the words, and then its size and seed" (texts: List<Text>, jobs: Jobs)
+    with scenarios {
+  // No command line can hold a zero byte.
+  words = texts.map(text => text.replace("\0", ""))
+  with_tool(() => {
+    Exec.register("cell", says("lasted"))
+    given = words.map(word => "--arg={shlex.quote(word)}").join(" ")
+    swept = run_command("cell {given} --from 10 --to 11 --seeds 2 --time-limit 5s -j {jobs}")
+    expect swept.exit_code == 0
+    expect Exec.calls
+      == [words + ["10", "1"], words + ["10", "2"], words + ["11", "1"], words + ["11", "2"]].map(
+        arguments => ["cell"] + arguments
+      )
   })
 }
 
@@ -623,6 +653,25 @@ test "a record of another simulator is refused, even if its last line was cut of
 
     write_file(changed, "version 2")
     expect_refusal(recorded(one_run), "changed")
+    expect Exec.calls.size == 1
+  })
+}
+
+test "a record's runs are only reused with the same words" with scenarios {
+  other = each(
+    "",
+    "--arg=--hours --arg 8",
+    "--arg 10 --arg=--hours",
+    "--arg=--hours10",
+    "--arg=--hours --arg 10 --arg=",
+  )
+  with_simulator(() => {
+    Exec.register("./cell", says("lasted"))
+    expect run_command(recorded("--arg=--hours --arg 10 {one_run}")).exit_code == 0
+    expect_refusal(recorded("{other} {one_run}"), "changed")
+
+    again = run_command(recorded("--arg=--hours {one_run} --arg=10"))
+    expect again.stdout.contains("Reused 1 of 1 runs.")
     expect Exec.calls.size == 1
   })
 }

@@ -9,6 +9,9 @@ import ./ledger { Ticket }
 import ./outcome { Outcome, Output, Timing, kept, was_aborted }
 import ./plan { Run }
 
+// What the user asked to run. Each run adds its own size and seed.
+pub data Simulator { program: Setting, words: List<Text> }
+
 pub type Simulators {
   pub readonly time_limit: Duration,
   pub readonly suspensions: Size = 0,  // How many times the sweep has been found to be resumed.
@@ -97,7 +100,11 @@ pub spec fn exit_count() -> Int {
   Children<Run>.next.calls.count(call => call.result is some(some(:exited(_, _))))
 }
 
-pub fn command_for(program: Setting, run: Run) -> Command { "{program} {run.buffer} {run.seed}" }
+// A written command refuses words that look like options. `exec.any_program` would look in PATH's
+// relative folders too, and so could start another file than the one that a record belongs to.
+pub fn command_for(simulator: Simulator, run: Run) -> Command {
+  exec.any_command(["{simulator.program}"] + simulator.words + ["{run.buffer}", "{run.seed}"])
+}
 
 // Whether SIGCONT has come since the last call, which is all that a program sees of SIGSTOP. It
 // looks even in a canceled task, since `kill %1` both resumes a sweep and interrupts it.
@@ -106,7 +113,12 @@ pub fn was_resumed(resumes: SignalQueue) -> Bool {
 }
 
 // If the program can't be started, `next_ended` says so.
-pub fn Simulators.launch(edit self, program: Setting, take ticket: Ticket, resumes: SignalQueue) {
+pub fn Simulators.launch(
+  edit self,
+  simulator: Simulator,
+  take ticket: Ticket,
+  resumes: SignalQueue,
+) {
   claim exec.start.calls.size == 1 and @ticket_count() == (old self).ticket_count() + 1
   claim every run: Run { @has(run) == ((old self).has(run) or run == old ticket.run) }
   claim every run: Run { was_launched(run) == (run == old ticket.run) }
@@ -135,7 +147,7 @@ pub fn Simulators.launch(edit self, program: Setting, take ticket: Ticket, resum
     input_permit: exec.any_input(),  // Any `:conn` needs this, though a writing end can't be read.
   }
 
-  started = exec.start(command_for(program, run), options)
+  started = exec.start(command_for(simulator, run), options)
   if not @processes.add(run, started, @time_limit) { panic("a run has only one process") }
 }
 

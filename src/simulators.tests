@@ -13,7 +13,7 @@ fn outcome_when_seen_after(pause: Duration) -> Outcome? {
     var book = Ledger.new(Plan { from: 1, to: 1, step: 1, seeds: 1 }, 1)
     var pool = Simulators.new(1m, write_end.id())
     ticket = book.issue() else panic("the plan has a run")
-    pool.launch("cell", ticket, resumes)
+    pool.launch(Simulator { program: "cell", words: [] }, ticket, resumes)
     _ = tasks.sleep(pause)
     while not book.is_complete() {
       pool.wait()

@@ -11,7 +11,9 @@ import ./plan { Count, Plan, Run }
 import ./record { Line }
 import ./recorder { Recorder }
 import ./selection { Table }
-import ./simulators { Ended, Simulators, exited_cleanly, is_judgment, printed_by, was_launched }
+import ./simulators {
+  Ended, Simulator, Simulators, exited_cleanly, is_judgment, printed_by, was_launched,
+}
 import ./strays { Strays }
 
 pub data Limits { max_running: Count, time_limit: Duration }
@@ -101,7 +103,7 @@ spec fn are_in_step(book: Ledger, pool: Simulators, reused: Table, limit: Durati
 // If the task is canceled, this kills the runs that are going, and records them as aborted.
 // `resumes` is a queue of SIGCONT, and the runs get `error_pipe` as their standard error.
 pub fn run(
-  program: Setting,
+  simulator: Simulator,
   work: Work,
   limits: Limits,
   resumes: SignalQueue,
@@ -134,7 +136,7 @@ pub fn run(
   claim before Children<Run>.add(key: each_run, started: filed) {
     last exec.start(command, _) returned started
       and identical(filed, started)
-      and identical(command, simulators.command_for(program, each_run))
+      and identical(command, simulators.command_for(simulator, each_run))
   }
 
   // No run is recorded until it has ended, or all the processes have been stopped.
@@ -240,7 +242,7 @@ pub fn run(
     match next_step(book, strays) {
       :launch => {
         ticket = book.issue() else panic("a run is waiting, and a slot is free")
-        pool.launch(program, ticket, resumes)
+        pool.launch(simulator, ticket, resumes)
 
         // Each start takes a moment. Polling between them keeps the earlier runs' times accurate.
         pool.poll()
