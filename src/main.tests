@@ -676,6 +676,23 @@ test "a record's runs are only reused with the same words" with scenarios {
   })
 }
 
+test "a refusal mentions the words only if there are some, and they may be its cause"
+    with scenarios {
+  changed = "sweep: the record can't be used: the simulator, or what it depends on, has changed since it was begun"
+  with_simulator(() => {
+    Exec.register("./cell", says("lasted"))
+    expect run_command(recorded(one_run)).exit_code == 0
+    expect_refusal(
+      recorded("--arg 10 {one_run}"),
+      "{changed}, or it was begun with other --arg words\n",
+    )
+    expect_refusal("./cell --record runs.csv {one_run}", "{changed}\n")
+
+    write_file("runs.csv", "call the supplier")
+    expect_refusal(recorded("--arg 10 {one_run}"), "isn't the start of a record\n")
+  })
+}
+
 test "a file that isn't a record, or has a bad line, is refused" with scenarios {
   with_simulator(() => {
     Exec.register("./cell", says("lasted"))
