@@ -125,6 +125,13 @@ fn main() -> u8 {
       and every run, entry in work.reused { is_on_record(run, entry, limits.time_limit) }
   }
 
+  // The record has to belong to the simulator that's run, with the same words.
+  claim before sweep.run(simulator, _, _, _, _, _) {
+    every recorder.open(_, files) returned _ {
+      files.program == simulator.program and files.words == simulator.words
+    }
+  }
+
   // The sweep's lines go to the record that was opened.
   claim before sweep.run(_, _, _, _, _, given) {
     every recorder.open returned opened { identical(given, opened.0) }

@@ -103,6 +103,10 @@ pub spec fn exit_count() -> Int {
 // A written command refuses words that look like options. `exec.any_program` would look in PATH's
 // relative folders too, and so could start another file than the one that a record belongs to.
 pub fn command_for(simulator: Simulator, run: Run) -> Command {
+  // A command has no words if it was rejected, and then it never starts.
+  claim result.words().is_empty()
+    or result.words() == ["{simulator.program}"] + simulator.words + ["{run.buffer}", "{run.seed}"]
+
   exec.any_command(["{simulator.program}"] + simulator.words + ["{run.buffer}", "{run.seed}"])
 }
 
