@@ -25,6 +25,17 @@ The exit code is 0 if a size is recommended, 1 if none qualifies, 2 for a bad op
 record or a sweep that had to halt, as when the simulator can't be started, and 3 if the report
 couldn't be written.
 
+### The simulator's own arguments
+Each `--arg WORD` gives the simulator one argument, ahead of the size and seed, in the order given.
+
+    $ out/main python3 --arg cell.py --arg=--hours --arg 10 \
+        --from 20 --to 60 --step 10 --seeds 20 --time-limit 5s
+
+For size 40 and seed 13, that runs `python3 cell.py --hours 10 40 13`. A word is passed as it is. It
+may be empty, and spaces, quotes, `*` and `$` mean nothing to the sweep. Join one that looks like an
+option on with `=`, even `--arg=--help`. A simulator that rejects its arguments and exits with 2 has
+crashed, like any other.
+
 ### Suspending it
 Ctrl-Z or SIGSTOP suspends the sweep, but not the runs in progress or their clocks, though one that
 writes a lot has to wait for it. Nobody can tell afterwards when such a run ended. So if one would
@@ -68,9 +79,13 @@ simulator reads. Names and dates don't matter. **No other change is noticed,** s
 library, an interpreter, an environment variable or a file that you didn't name. Start a new record
 after one of those.
 
+A record also belongs to the `--arg` words, exactly and in order, so keep one for each question that
+you ask. A file that a word names isn't looked at. **With `python3 --arg cell.py`, the simulator's
+file is python3, so add `--depends-on cell.py`,** or an edit to the script won't be noticed.
+
 ### Trouble
 A sweep is refused before any run, and FILE is left as it was, if:
-- the simulator, or what it depends on, has changed
+- the simulator, its words or what it depends on has changed
 - another sweep is using the record
 - FILE isn't a record, or has a bad line, which the reason names
 - one of these files can't be read, or FILE can't be written
@@ -79,7 +94,7 @@ If a write fails later, or the simulator or what it depends on changes during th
 and says why.
 
 ## The simulator
-Any program will do that's run as `SIMULATOR BUFFER SEED`, prints just the line `lasted` or
+Any program will do that's run as `SIMULATOR WORD... BUFFER SEED`, prints just the line `lasted` or
 `starved`, and exits with 0. Anything else is a failure. It can write what it likes to standard
 error. Any processes that it starts have to end within the time limit too.
 To look into a failure, run it by hand:
@@ -147,8 +162,9 @@ any run, the table, the recommendation or the exit code.
 **The record**
 - A run is reused only if it was asked for, and its last line says `lasted` or `starved` within the
   time limit. It then has that verdict, and isn't launched. Reading the lines is only tested.
-- A record is accepted only if it begins with the fingerprint that was taken of the simulator.
-  Taking that is only tested. If a record is refused, nothing is started and there's no report.
+- A record is accepted only if it begins with the fingerprint that was taken of the simulator
+  and words that the runs get. Taking that is only tested, and so is that other words give another.
+  If a record is refused, nothing is started and there's no report.
 - Until a write fails, each launched run adds one line, with its own size, seed and outcome, before
   it's entered in the table. A sweep in which one fails doesn't finish.
 - A line says `aborted` unless the simulator was checked after that run had ended, and no change was
@@ -158,8 +174,9 @@ any run, the table, the recommendation or the exit code.
 - A run starts only while the runs that haven't been reported as ended, together with the strays
   that were counted since the last one ended, number fewer than `--jobs`. Finding the strays is only
   tested.
-- Each run's process is started with the command that's made from that run and the simulator that
-  was named. The words of that command are only tested.
+- A run's command is the simulator that was named, the `--arg` words as they were read, unchanged
+  and in order, and then that run's own size and seed. The only exception is a command that Stet
+  rejects, which starts nothing. That it rejects none that you can type is only tested.
 - Each run is started as a process tree, with the time limit that was asked for. The processes that
   it starts are given that long too.
 - A run is entered only after it was reported as ended, or after the call that stops them all.
@@ -182,7 +199,8 @@ The compiler also refuses any code that drops a run's ticket without recording a
   progress.
 
 ## What's only tested
-- What a simulator gets: its size and seed, the sweep's folder and environment, and no input.
+- What a real simulator gets: its words, byte for byte, its size and seed, the sweep's folder and
+  environment, and no input.
 - Timing a run, killing it at its limit, and that all that it started is gone before the next run
   takes its slot. Also that a free slot is refilled at once, and the wait for strays.
 - Noticing a suspension, and that one that leaves every run within its limit changes nothing.
