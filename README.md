@@ -133,9 +133,9 @@ any run, the table, the recommendation or the exit code.
 **The answer**
 - For any table of outcomes, the size that's selected is the smallest for which every seed passed,
   and none is selected only if there's no such size. A missing seed isn't a pass.
-- Unless the record is refused, there's one sweep and one report, for the options as they were read.
-  Unless a write fails, a finished sweep's last line names the size that was selected for those
-  seeds, or says "none". The exit code is then 0 or 1 to match, unless a signal ends the sweep.
+- Unless the options or the record are refused, there's one sweep and one report, for those options.
+- If a finished sweep's report can be written, its last line names the selected size, or says
+  "none". The exit code is 0 or 1 to match, unless a signal ends the sweep.
 - A recommended size is in the range. For each seed at that size, either the record has it as
   `lasted` within the time limit, or its process exited with 0, left no process that had to be
   killed, and printed just the line `lasted`.
@@ -144,65 +144,75 @@ any run, the table, the recommendation or the exit code.
 **The table**
 - A run is judged a pass exactly when it exited with 0 within its time limit, left no process
   that had to be killed, and printed just the line `lasted`. Measuring its time is only tested.
-- A run is judged to have crashed only with its own exit code or signal, to have timed out only if
-  it was killed for that or seen to end late, and to be unreadable only if it exited with 0 or
-  printed too much.
+- A run has crashed only if it exited with a code other than 0, or was killed by a signal. It's
+  unreadable only if it exited with 0 or printed too much.
+- A run has timed out only if it was killed at its limit, or the sweep saw it end after that. If
+  the sweep is held up, a run that was really in time can look late (see Limits).
 - A run that's known to have been in progress during a suspension is never judged to have timed out.
   If it looks late, it's aborted. Knowing which runs those are is only tested.
-- A launched run's entry is the judgment of its own exit and its own output, or else aborted. A
-  sweep that finishes has none aborted.
-- Each run that was launched or reused has one entry, even after Ctrl-C, and no other run has. No
-  entry is ever changed. The rows that are made from the entries count each exactly once.
-- A sweep that finishes has an entry for every seed at every size in the range, and no others.
+- A launched run is judged by its own exit and its own output, or else is aborted. A sweep that
+  finishes has none aborted.
+- Each run that was launched or reused is counted in the table exactly once, even after Ctrl-C, and
+  no other run is. Its outcome is never changed.
+- A sweep that finishes has an outcome for each size and seed that you asked for, and no other.
 - A sweep halts only if it's interrupted or was suspended, a run can't be started or is stopped by
-  the terminal, the strays (see NOTES.md) take every slot or can't be counted, the record can't be
-  written, or a recorded simulator is found to have changed. A crash, a timeout or unreadable output
-  never halts it by itself.
+  the terminal, *strays* (processes that outlive their runs) take every slot or can't be counted,
+  the record can't be written, or a recorded simulator is found to have changed. A crash, a timeout
+  or unreadable output never halts it by itself.
 
 **The record**
+
+These are about a record that the sweep has open. That `--record` opens the file that you named, and
+keeps it open to the end, is only tested.
 - A run is reused only if it was asked for, and its last line says `lasted` or `starved` within the
   time limit. It then has that verdict, and isn't launched. Reading the lines is only tested.
-- A record is accepted only if it begins with the fingerprint that was taken of the simulator
-  and words that the runs get. Taking that is only tested, and so is that other words give another.
-  If a record is refused, nothing is started and there's no report.
+- A record is accepted only if its first line has the hash of the simulator and words that the runs
+  get. That the hash changes with the simulator's contents, its words and its `--depends-on` files
+  is only tested.
+- If a record is refused, nothing is started and there's no report.
 - Until a write fails, each launched run adds one line, with its own size, seed and outcome, before
-  it's entered in the table. A sweep in which one fails doesn't finish.
+  it goes in the table. If a write fails, the sweep halts.
 - A line says `aborted` unless the simulator was checked after that run had ended, and no change was
   found. Noticing a change is only tested.
 
 **The processes**
-- A run starts only while the runs that haven't been reported as ended, together with the strays
-  that were counted since the last one ended, number fewer than `--jobs`. Finding the strays is only
-  tested.
+- A run starts only while the runs in progress and the strays number fewer than `--jobs`. The strays
+  are counted again after any run has ended. Finding them is only tested.
 - A run's command is the simulator that was named, the `--arg` words as they were read, unchanged
   and in order, and then that run's own size and seed. The only exception is a command that Stet
   rejects, which starts nothing. That it rejects none that you can type is only tested.
-- Each run is started as a process tree, with the time limit that was asked for. The processes that
-  it starts are given that long too.
-- A run is entered only after it was reported as ended, or after the call that stops them all.
+- Each run is given the time limit that you asked for, and so are the processes that it starts.
+- A run goes in the table only after it has ended, or after the sweep has stopped all of its runs.
 
 **Standard error**
 - A run gets no input, and its standard error is a pipe that the sweep made, never the sweep's own.
-  The code that times the runs writes no messages. That the pipe is always read is only tested.
+  That the pipe is always read is only tested. The runs share it, and nothing proves that one can't
+  upset another through it.
+- The sweep's own code writes no messages while it times the runs. Stet itself may write one, which
+  begins with `Exec:`.
 - What's waiting to be passed on is held in order, and takes at most 8 MB, apart from notices. None
   is dropped for lack of room unless 4 MB has been kept, and then a notice follows it. Passing it on
   is only tested.
 
-The compiler also refuses any code that drops a run's ticket without recording an outcome.
+Each run also needs a *ticket* to start, and the compiler refuses any code that drops a ticket
+without recording an outcome.
 
 ## Where the proofs stop
 - They take the word of Stet's `exec` and `children` libraries for what a process printed, how it
-  ended, and that once a tree has ended, all that it started is gone or is a stray.
-- They don't show that a sweep ends, or that it doesn't panic. These are checked at run time, and
-  would end it with no table: that no run has two tickets or two processes at once, that a free slot
-  has a ticket, and that all that `children` reports is the standard output or the end of a run in
-  progress.
+  ended, whether the terminal stopped it, and that once a run has ended, all that it started is gone
+  or is a stray.
+- They don't show that a sweep ends. One that's still stuck about 15 seconds after Ctrl-C, SIGTERM
+  or SIGHUP ends with no table.
+- They don't show that it never panics. These are checked at run time, and would end it with no
+  table: that no run has two tickets or two processes at once, that a free slot has a ticket, and
+  that all that `children` reports is the standard output or the end of a run in progress.
 
 ## What's only tested
 - What a real simulator gets: its words, byte for byte, its size and seed, the sweep's folder and
   environment, and no input.
 - Timing a run, killing it at its limit, and that all that it started is gone before the next run
   takes its slot. Also that a free slot is refilled at once, and the wait for strays.
+- Noticing that the terminal has stopped a run.
 - Noticing a suspension, and that one that leaves every run within its limit changes nothing.
 - That a slow, paused or closed standard error changes no report, what reaches it, and when.
 - Which signals halt the sweep, and that it then ends by that signal.
