@@ -90,3 +90,74 @@ of them crash.
   process group, and the sweep as its own simulator.
 
 I didn't try a stalled disk, a real power cut, `docker pause` or another user's terminal.
+
+## 2027-01-07, at f5c6a8b
+The code is the same as in the review above, so I looked where that one didn't, and didn't retry its
+bugs. I found one bug that gives a wrong size and two small ones, all in the release build.
+
+### Bugs
+**1. Suspending the sweep rules out a good size, if the simulator has a time limit of its own.**
+With this as ./chatty, press Ctrl-Z 0.1 s after the start, and resume 3 s later:
+
+    #!/bin/sh
+    sleep 0.3; seq 100000 >&2; echo lasted
+
+    $ out/main timeout --arg 2 --arg ./chatty \
+        --from 1 --to 2 --seeds 1 -j 1 --time-limit 1m 2> log
+
+- Right: 1, or else a halt as "suspended". Rule 7 of NOTES.md says that suspending the sweep never
+  gets a larger size, and README.md that one that leaves every run within its limit changes nothing.
+- Seen: size 1 "exited with code 124", and `Recommended buffer size: 2`, with exit code 0 and no
+  warning. That was 5 times of 5 with Ctrl-Z's signal, and the same with SIGSTOP. A Python simulator
+  that logs as much and guards itself with `signal.alarm(2)` did so too, "killed by signal 14".
+- It gave 1 each time with no suspension, with no `timeout`, or with `seq 100`. README.md does say
+  that a run that writes a lot has to wait for a suspended sweep, but not that this can cost a size.
+
+**2. A report that's sent to the record's own file is lost, or spoils the record.** It takes a slip
+by the user, but nothing tells them of it. Here ./ok prints `lasted`.
+
+    $ out/main ./ok --from 1 --to 1 --seeds 1 --time-limit 5s --record r.csv > r.csv
+
+- Right: a refusal, or exit code 3, which README.md gives for a report that couldn't be written.
+- Seen: exit code 0, no message, and the report is nowhere. With `>> r.csv` on a record that has
+  runs, the exit code is 0 too, and the next sweep refuses it: "line 4 isn't the line of a run".
+
+**3. Some bad last lines are dropped, and not refused.** End a record with `,,,`, `40,13,,`,
+`40,0,lasted,5` or `1,2,las,5`, with no line end, and sweep again.
+
+- Right: it's refused and left as it was. None of these "could be the start of a run's line"
+  (NOTES.md, The record).
+- Seen: the line is cut from the file, and the sweep goes on. No answer was wrong.
+
+### For the owner to decide
+- **A `--jobs` that's too large does rule out good sizes.** NOTES.md says that one "that's more than
+  the machine allows" can't, but that's only so if a start fails. On 4 cores, with a run that
+  computes for 0.3 s and a limit of 2 s, `-j 4` gave 1 and `-j 64` gave "none", 3 times of 3.
+- **A tighter time limit wipes out the warning about an earlier sweep.** Seed 2 starved in 1 s, and
+  `--seeds 1` warned of it. After a sweep of both seeds with a limit of 0.5 s, in which it timed
+  out, `--seeds 1` recommended that size with no warning. The `starved` line is still in the record.
+  NOTES.md says that the last line decides, but the record's ticket said "starved, in any time".
+- **Two more password prompts that don't halt the sweep,** like the first review's bug 1. Both gave
+  2 for 1, with exit code 0. Inside `$(out/main ./pw …)` in an interactive bash, the run isn't
+  stopped: its read fails, and it has "crashed". And if a helper reads the terminal after the
+  simulator itself has exited, the run has "timed out".
+- **A large file that's named as the record by mistake is read whole** before line 1 is refused. One
+  of 4 GB took 12 seconds and 4 GB of memory.
+
+### What I tried, and found nothing
+- 3,000 sweeps against a model of the report, exit code, launches and record, with every kind of
+  failure, and records that were edited by hand between sweeps.
+- 4,000 sweeps suspended for longer than the limit, at random moments. None blamed a run.
+- Standard error as a pipe, socket or terminal, each paused or closed, and under Ctrl-S. Stet's own
+  `Exec:` line with each of those, `> file 2>&1`, a limit on file size, and a non-blocking output.
+- Bad runs among good ones: floods on either stream, one that holds 4 GB, one that can't be killed,
+  and ones that keep the record's disk busy. Also runs that are stopped and continued.
+- Odd names for the simulator, the record and `--depends-on`, `..` after a link, and a broken
+  simulator ahead of a good one in PATH. The file that was hashed was always the one that ran.
+- A run's environment and limits against a direct start, 100,000 words, odd spellings of numbers and
+  times, a helper that lasts 75 s, and what's left running after SIGTERM, SIGKILL and SIGUSR1.
+- 200,000 runs, which took 10 minutes and 25 MB, 2,500 runs at once, and replacing out/main and
+  renaming its folder during a sweep.
+
+I didn't try a stalled disk, a real power cut, `docker pause`, or anything as a user other than
+root, such as unreadable files or a limit on processes.
