@@ -1005,3 +1005,17 @@ test "whatever fails, the record can be carried on from" with scenarios {
     )
   })
 }
+
+test "the runs of a script that has been edited aren't reused" with scenarios {
+  with_simulator(() => {
+    write_file("cell.py", "print('lasted')")
+    Exec.register("./cell", says("lasted"))
+    command = recorded("--arg cell.py --from 1 --to 2 --seeds 2 --time-limit 5s")
+    _ = run_command(command)
+
+    write_file("cell.py", "print('starved')")
+    Exec.register("./cell", says("starved"))
+    expect not run_command(command).stdout.contains("Recommended buffer size: 1")
+    expect_refusal(command, "cell.py")
+  })
+}
