@@ -1,5 +1,6 @@
 // These tests run the real main on a simulated machine, with fake simulators.
 import exec { Orphan, Script }
+import file_details
 import net { Conn, Net }
 import shlex
 import sim
@@ -1017,5 +1018,73 @@ test "the runs of a script that has been edited aren't reused" with scenarios {
     Exec.register("./cell", says("starved"))
     expect not run_command(command).stdout.contains("Recommended buffer size: 1")
     expect_refusal(command, "cell.py")
+  })
+}
+
+// What a word or an option may say, and the ordinary file that this leads to.
+table Spelling    | text: Str         | file: Str? {
+  simulator       | "cell"            | "cell"
+  script          | "cell.py"         | "cell.py"
+  dotted_script   | "./cell.py"       | "cell.py"
+  absolute_script | "/here/cell.py"   | "cell.py"
+  roundabout      | "data/../cell.py" | "cell.py"
+  soft_link       | "soft"            | "cell.py"
+  hard_link       | "hard"            | "cell.py"
+  namesake        | "data/cell.py"    | "data/cell.py"
+  log             | "run.log"         | "run.log"
+  folder          | "data"            | none
+  device          | "/dev/null"       | none
+  missing         | "nothing"         | none
+  broken_link     | "broken"          | none
+  looping_link    | "circle"          | none
+  below_a_file    | "cell.py/x"       | none
+  part_of_a_word  | "--model=cell.py" | none
+}
+
+// Every file has the same contents, so that those can't tell them apart.
+fn write_spelled_files() {
+  for name in ["cell", "cell.py", "data/cell.py", "run.log"] { write_file(name, "version 1") }
+  main_host()
+    .run_function(
+      () => {
+        file_details.make_symlink("cell.py", "soft")
+        file_details.make_hard_link("cell.py", "hard")
+        file_details.make_symlink("nothing", "broken")
+        file_details.make_symlink("circle", "circle")
+      } catch e {
+        panic("a link can be made")
+      }
+    )
+}
+
+fn repeated(option: Str, spellings: [Spelling]) -> Text {
+  spellings.map(spelling => "{option}={spelling.text}").join(" ")
+}
+
+test "a recorded sweep starts exactly when each file that a word names is accounted for" (
+  some_words: [Spelling?; 3],
+  some_sources: [Spelling?; 2],
+  some_ignored: [Spelling?; 2],
+) with scenarios {
+  words = some_words.filter_map(word => word)
+  depends_on = some_sources.filter_map(source => source).filter(source => source.file is not none)
+  ignored = some_ignored.filter_map(path => path)
+  known = [Spelling.simulator] + depends_on + ignored
+  with_tool(() => {
+    write_spelled_files()
+    Exec.register("./cell", says("lasted"))
+    plain = "./cell {repeated("--arg", words)} {one_run}"
+    command = "{plain} --record runs.csv {repeated("--depends-on", depends_on)} {repeated("--ignore", ignored)}"
+    unknown = words.filter(
+      word => word.file is not none and not known.any(other => other.file == word.file)
+    )
+    if unknown.first() is some(word) {
+      for reason in [word.text, "--depends-on", "--ignore"] { expect_refusal(command, reason) }
+      expect Exec.calls.is_empty()
+    } else {
+      expect run_command(command).exit_code == 0
+    }
+
+    expect run_command(plain).exit_code == 0
   })
 }
