@@ -1,13 +1,7 @@
 # Notes
 
 ## Open questions
-- **Should one record hold the runs of several sets of `--arg` words?** The ticket doesn't say what
-  the words mean for a record. Reusing an 8-hour shift's runs for a 10-hour one would break rule 8,
-  and a run's line has no place for them. So other words are refused, as another simulator is.
-- **Should a record notice a change to a file that a word names?** With `python3 --arg cell.py`, the
-  simulator's file is python3. An edit to cell.py is only noticed with `--depends-on cell.py`, as it
-  was behind a wrapper script. The sweep can't tell which words name files that the simulator reads,
-  and a wrong guess, such as a log that it writes, would halt every recorded sweep.
+None.
 
 ## Rules that must always hold
 1. A run that crashes, exceeds its time limit or prints an unreadable result is never a pass,
@@ -24,6 +18,8 @@
 9. However a sweep ends, even by SIGKILL, I can carry on from its record, and lose only the runs
    that were in progress.
 10. Every run gets exactly my words, unchanged and in order, followed by its own size and seed.
+11. No recorded sweep starts with a word that names a file that I haven't accounted for.
+12. My existing records still open, with `--ignore` if need be.
 
 ## Other rules
 - A run that leaves a process running past its limit has timed out, even if the simulator itself
@@ -57,6 +53,11 @@
 - A size's "first failure" is the one with the lowest seed.
 
 ### The record
+- A record holds the runs of one set of `--arg` words. Other words are refused, as another simulator
+  is, since reusing an 8-hour shift's runs for a 10-hour one would break rule 8.
+- A hard link is another spelling of the same file. `--ignore` of a folder covers nothing inside it.
+- If several words name files that aren't accounted for, the reason gives the first. A word in a
+  folder that I can't search names no file, but one that a failing disk can't look up is refused.
 - A sweep halts if the simulator changes while it's being recorded, since a verdict from the new one
   would go in the old one's record. It and what it depends on are looked at again as each run ends.
   If their contents have changed or can't be read, that run is aborted.

@@ -80,12 +80,24 @@ library, an interpreter, an environment variable or a file that you didn't name.
 after one of those.
 
 A record also belongs to the `--arg` words, exactly and in order, so keep one for each question that
-you ask. A file that a word names isn't looked at. **With `python3 --arg cell.py`, the simulator's
-file is python3, so add `--depends-on cell.py`,** or an edit to the script won't be noticed.
+you ask.
+
+### Files that words name
+A word may name a script or a log, and the sweep doesn't guess which. With `--record`, it's refused
+if a whole word names an ordinary file, or a link to one, that isn't the simulator and isn't named
+by one of these, however the path is spelled:
+- `--depends-on PATH`, if the simulator reads it, as with `python3 --arg cell.py`.
+- `--ignore PATH`, if a change to it doesn't matter. This can be repeated, and PATH needn't exist.
+  It's no part of what a record belongs to, so you can add it later and carry on. A file that's
+  named by both is depended on.
+
+Words are checked once, before any run. **No other file is noticed,** such as the one in
+`--model=a.txt`, one inside a folder that a word names, or one that a script imports.
 
 ### Trouble
 A sweep is refused before any run, and FILE is left as it was, if:
 - the simulator, its words or what it depends on has changed
+- a word names a file that you haven't accounted for
 - another sweep is using the record
 - FILE isn't a record, or has a bad line, which the reason names
 - one of these files can't be read, or FILE can't be written
@@ -169,6 +181,8 @@ keeps it open to the end, is only tested.
 - A record is accepted only if its first line has the hash of the simulator and words that the runs
   get. That the hash changes with the simulator's contents, its words and its `--depends-on` files
   is only tested.
+- A record is opened only after those words have been checked, and none was found to name a file
+  that isn't accounted for. Finding such a word is only tested.
 - If a record is refused, nothing is started and there's no report.
 - Until a write fails, each launched run adds one line, with its own size, seed and outcome, before
   it goes in the table. If a write fails, the sweep halts.

@@ -27,9 +27,11 @@ data Options {
   jobs: Count = 4,             // how many runs may go at once
   record: cli.File?,           // keep the runs in this file, and reuse those that it has
   depends_on: List<cli.File>,  // a file that the simulator reads, which the record also belongs to
+  ignore: List<cli.File>,      // a file that a word names, which the record doesn't belong to
 }
   where from <= to, "--from is above --to",
-    record is not none or depends_on.is_empty(), "--depends-on needs --record"
+    record is not none or depends_on.is_empty(), "--depends-on needs --record",
+    record is not none or ignore.is_empty(), "--ignore needs --record"
 
 type TimeLimit = Duration where it > 0s, "has to be more than 0s"
 
@@ -38,7 +40,8 @@ Options is cli.Cli {
   words as "--arg WORD",
   jobs as "-j --jobs",
   record as "--record FILE",
-  depends_on as "--depends-on PATH"
+  depends_on as "--depends-on PATH",
+  ignore as "--ignore PATH"
 }
 
 const exit_no_size: u8 = 1
@@ -77,7 +80,8 @@ fn open_record(options: Options) -> (Recorder, History?) {
   file = options.record else return (Recorder.off(), none)
   depends_on = options.depends_on.map(source => source.path())
   files = Sources { program: options.simulator.setting(), words: options.words, depends_on }
-  (keeper, earlier) = recorder.open(file.path(), files)
+  (keeper, earlier) =
+    recorder.open(file.path(), files, options.ignore.map(ignored => ignored.path()))
   (keeper, earlier)
 }
 
@@ -127,7 +131,7 @@ fn main() -> u8 {
 
   // The record has to belong to the simulator that's run, with the same words.
   claim before sweep.run(simulator, _, _, _, _, _) {
-    every recorder.open(_, files) returned _ {
+    every recorder.open(_, files, _) returned _ {
       files.program == simulator.program and files.words == simulator.words
     }
   }

@@ -121,6 +121,7 @@ test "bad options are refused before anything runs" with scenarios {
     ("--from 1 --to 4 --seeds 1 --time-limit 0s", "more than 0s"),
     ("--from 1 --to 4 --seeds 1", "--time-limit is needed"),
     ("--from 1 --to 4 --seeds 1 --time-limit 1s --depends-on rates", "needs --record"),
+    ("--from 1 --to 4 --seeds 1 --time-limit 1s --ignore run.log", "--ignore needs --record"),
     ("--from 1 --to 4 --seeds 1 --time-limit 1s --arg", "--arg"),
     ("--arg --jobs=2 --from 1 --to 4 --seeds 1 --time-limit 1s", "--arg"),
     ("--arg --help --from 1 --to 4 --seeds 1 --time-limit 1s", "--arg"),
@@ -1086,5 +1087,26 @@ test "a recorded sweep starts exactly when each file that a word names is accoun
     }
 
     expect run_command(plain).exit_code == 0
+  })
+}
+
+test "--ignore is no part of a record, and --depends-on outranks it" with scenarios {
+  with_simulator(() => {
+    Exec.register("./cell", says("lasted"))
+    command = recorded("--arg rates --arg run.log {one_run}")
+    process = start_command(command)
+    wait(500ms)
+    write_file("run.log", "1 1")
+    expect process.wait_for_exit(1m) == 0
+
+    write_file("runs.csv", record_text() + "2,1,las")
+    expect_refusal(command, "run.log")
+
+    ignoring = "{command} --ignore run.log --ignore rates --ignore not-there.log"
+    write_file("run.log", "2 1")
+    expect run_command(ignoring).stdout.contains("Reused 1 of 1 runs.")
+
+    write_file("rates", "cycle 55")
+    expect_refusal(ignoring, "changed")
   })
 }

@@ -12,14 +12,26 @@ pub unique type Recorder {
   pub readonly failure: FsError? = none,  // Why a write failed.
 }
 
-pub type Refusal = unreadable_source(io.Error) | in_use | unusable(FsError) | invalid(Problem)
+pub type Refusal =
+  | unreadable_source(io.Error)
+  | unaccounted_word(Text)
+  | in_use
+  | unusable(FsError)
+  | invalid(Problem)
 
 // For a sweep with no record.
 pub fn Recorder.off() -> Recorder { Recorder { log: none, simulator: none } }
 
 // Also returns what the record already holds. Nothing is written until all of it has been checked.
-pub fn open(path: Path, files: Sources) -> (Recorder, History) {
+pub fn open(path: Path, files: Sources, ignored: [Path]) -> (Recorder, History) {
   claim if succeeds { result.0.log is not none and result.0.simulator is not none }
+
+  // No record is opened or made while a word names a file that isn't accounted for.
+  claim before take_over(_, _) {
+    any Sources.unaccounted_word(checked, excused) returned none {
+      identical(checked, files) and identical(excused, ignored)
+    }
+  }
 
   // The history is that of the text that was read, which belongs to the simulator as it is now.
   claim before record.parse(text, fingerprint) {
@@ -45,6 +57,8 @@ pub fn open(path: Path, files: Sources) -> (Recorder, History) {
   }
 
   simulator = Watch.new(files) catch e { fail Refusal.unreadable_source(e) }
+  unaccounted = files.unaccounted_word(ignored) catch e { fail Refusal.unreadable_source(e) }
+  if unaccounted is some(word) { fail Refusal.unaccounted_word(word) }
   take_over(path, simulator) catch e {
     fail match e {
       io.Error(error) => if error.reason is :busy {
@@ -112,6 +126,7 @@ pub Refusal is Shown {
   fn text(self) -> LogLine {
     match self {
       :unreadable_source(error) => "the simulator, or what it depends on, can't be read: {error}"
+      :unaccounted_word(word) => "the word {word} names a file: add --depends-on for it if the simulator reads it, or else --ignore"
       :in_use => "the record is in use by another sweep"
       :unusable(cause) => "the record can't be read and written ({cause})"
       :invalid(problem) => "the record can't be used: {problem}"

@@ -75,6 +75,30 @@ fn Sources.fingerprint(self) -> Text {
   codec.hex(whole.digest())
 }
 
+// The first word that names an ordinary file that's neither a source nor ignored. It may be a
+// script or a log, and only the user knows which.
+pub fn Sources.unaccounted_word(self, ignored: [Path]) -> Text? {
+  accounted = Set.of((@paths() + ignored).filter_map(path => file_at(path)))
+  for word in @words {
+    if file_at(system.any_path(word)) is some(file) and not accounted.has(file) { return word }
+  }
+
+  none
+}
+
+// The device and inode of the ordinary file that a path leads to, however it's spelled. A word may
+// be too long to be a path, and a run can't look in a folder that the sweep can't.
+fn file_at(path: Path) -> (Int, Int)? {
+  found = file_details.metadata(path, follow: true) catch io.Error {
+    reason: :invalid | :denied,
+    ..,
+  } {
+    none
+  }
+
+  if found is some(file) and file.kind is :file { (file.device, file.inode) } else { none }
+}
+
 fn Sources.paths(self) -> List<Path> { [locate(@program)] + @depends_on }
 
 // The file that a run starts. `exec.which` alone would look in PATH's relative folders too, which a

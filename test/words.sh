@@ -92,7 +92,9 @@ expect_words "<$odd>" --arg "$odd"
 # These are near the most that the system allows: one long word, and many short ones.
 long=$(printf '%0131000d' 0)
 expect_words "<$long>" --arg "$long"
-expect_words "$(printf '<%s>' $(seq 50000))" $(seq -f --arg=%g 50000) --record many.csv
+expect_words "<$long><>" --arg "$long" --arg '' --record long.csv --depends-on words.sh
+expect_words "$(printf '<%s>' $(seq 50000))" $(seq -f --arg=%g 50000) --record many.csv \
+  --depends-on words.sh
 
 # Words don't make a run look in PATH's relative folders, which a record's simulator is never in.
 mkdir decoy
