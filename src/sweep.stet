@@ -1,6 +1,6 @@
 // Runs a plan's simulations, a few at a time.
 import children { Children }
-import exec
+import exec { Exec }
 import net { ConnId }
 import sockets { SignalQueue }
 import system
@@ -161,6 +161,14 @@ pub fn run(
       and options.output is :pipe
       and options.error is :conn(given)
       and identical(given, error_pipe)
+  }
+
+  // Nor does it share one with another run, so nothing that it does to its own can reach theirs.
+  claim before exec.start(_, options) {
+    last Exec.pipe returned :ok(_, write_end)
+      and options.error is :conn(given)
+      and identical(given, write_end.id())
+      and after exec.start returned _ { Exec.pipe called }
   }
 
   // Nor can they stall the timing of the runs, as they could if this wrote anything itself.
