@@ -20,6 +20,7 @@ None.
 10. Every run gets exactly my words, unchanged and in order, followed by its own size and seed.
 11. No recorded sweep starts with a word that names a file that I haven't accounted for.
 12. My existing records still open, with `--ignore` if need be.
+13. What a run does to its standard error changes no other run's outcome.
 
 ## Other rules
 - A run that leaves a process running past its limit has timed out, even if the simulator itself

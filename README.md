@@ -119,9 +119,10 @@ seconds. The feeder adds one every 50 seconds, but jams about once an hour, for 
 Those figures are made up, and are at the top of src/cell/shift.stet.
 
 ### Its standard error
-A simulator's standard error is a pipe, and the sweep passes on what's written there as it comes,
-unchanged and in order. If the sweep's own is slow, paused or closed, that makes no difference to
-any run, the table, the recommendation or the exit code.
+Each run's standard error is a pipe of its own, so what it does to that can't upset another run. The
+sweep passes on what's written there as it comes, unchanged. What each run writes stays in order, as
+do runs that don't overlap. If the sweep's own is slow, paused or closed, that makes no difference
+to any run, the table, the recommendation or the exit code.
 - While it's slow or paused, the runs go on. At least 4 MB of what's waiting is kept, and at most
   8 MB. The rest is dropped, and a line in its place says so. Nothing is dropped on the way to an
   ordinary file.
@@ -199,9 +200,8 @@ keeps it open to the end, is only tested.
 - A run goes in the table only after it has ended, or after the sweep has stopped all of its runs.
 
 **Standard error**
-- A run gets no input, and its standard error is a pipe that the sweep made, never the sweep's own.
-  That the pipe is always read is only tested. The runs share it, and nothing proves that one can't
-  upset another through it.
+- A run gets no input, and its standard error is a new pipe, never the sweep's own or another run's.
+  That each pipe is always read, and the order of what's passed on, are only tested.
 - The sweep's own code writes no messages while it times the runs. Stet itself may write one, which
   begins with `Exec:`.
 - What's waiting to be passed on is held in order, and takes at most 8 MB, apart from notices. None

@@ -7,7 +7,7 @@ import ./history { History }
 import ./outcome { Outcome, column_of }
 import ./plan { BufferSize, Count, Plan, Run }
 import ./recorder { Recorder }
-import ./relay
+import ./relay { Relay }
 import ./report { Reuse }
 import ./selection { Table }
 import ./simulators { Simulator, exited_cleanly, printed_by }
@@ -86,10 +86,10 @@ fn open_record(options: Options) -> (Recorder, History?) {
 }
 
 fn run_sweep(simulator: Simulator, work: Work, limits: Limits, edit keeper: Recorder) -> Sweep {
-  relay.during(error_pipe => sockets.receive_signals([:cont], resumes => {
-    sweep.run(simulator, work, limits, resumes, error_pipe, edit keeper)
-  })) catch cause {
-    Sweep { outcomes: work.reused, halt: :cannot_start(cause) }
+  with Relay = relay.Pipes.new() {
+    relay.during(() => sockets.receive_signals([:cont], resumes => {
+      sweep.run(simulator, work, limits, resumes, edit keeper)
+    }))
   }
 }
 
@@ -116,39 +116,34 @@ spec fn is_on_record(run: Run, entry: Outcome, limit: Duration) -> Bool {
 
 fn main() -> u8 {
   // There's one sweep, which is the one that was asked for, and nothing else starts a process.
-  claim never uses programs except [sweep.run, Exec.standard_stream, Exec.pipe]
+  claim never uses programs except [sweep.run, Exec.standard_stream]
   claim sweep.run.calls.size <= 1
-  claim before sweep.run(simulator, work, limits, _, _, _) {
+  claim before sweep.run(simulator, work, limits, _, _) {
     any cli.read<Options> returned options { options.asks_for(simulator, work.plan, limits) }
   }
 
   // A run is reused only if the record has that verdict within the limit.
   claim recorder.open.calls.size <= 1
-  claim before sweep.run(_, work, limits, _, _, _) {
+  claim before sweep.run(_, work, limits, _, _) {
     is_reused(work.reused)
       and every run, entry in work.reused { is_on_record(run, entry, limits.time_limit) }
   }
 
   // The record has to belong to the simulator that's run, with the same words.
-  claim before sweep.run(simulator, _, _, _, _, _) {
+  claim before sweep.run(simulator, _, _, _, _) {
     every recorder.open(_, files, _) returned _ {
       files.program == simulator.program and files.words == simulator.words
     }
   }
 
   // The sweep's lines go to the record that was opened.
-  claim before sweep.run(_, _, _, _, _, given) {
+  claim before sweep.run(_, _, _, _, given) {
     every recorder.open returned opened { identical(given, opened.0) }
   }
 
   // A record that's refused starts nothing, and prints no report.
   claim if recorder.open failed _ {
     sweep.run never called and print_report never called and result == 2
-  }
-
-  // The runs' standard error is the writing end of a new pipe, and not the sweep's own.
-  claim before sweep.run(error_pipe: given) {
-    any Exec.pipe returned :ok(_, write_end) { identical(given, write_end.id()) }
   }
 
   // There's one report, which is of that sweep, for the seeds that were asked for.
@@ -161,7 +156,6 @@ fn main() -> u8 {
 
   claim before print_report(reported, _, _) {
     any sweep.run returned swept { identical(reported, swept) }
-      or (sweep.run never called and is_reused(reported.outcomes) and reported.halt is not none)
   }
 
   // The exit code is the report's, or says that the report was lost.

@@ -1110,3 +1110,28 @@ test "--ignore is no part of a record, and --depends-on outranks it" with scenar
     expect_refusal(ignoring, "changed")
   })
 }
+
+test "each run's standard error stays in order, as do runs that don't overlap" (
+  kilobytes: [Kilobytes; 4],
+  jobs: Jobs,
+) with scenarios {
+  with_tool(() => {
+    // Each run has its own two letters.
+    letters = [("a", "A"), ("b", "B"), ("c", "C"), ("d", "D")]
+    var logs = List<Text>()
+    for index, (first, second) in letters {
+      log = first.repeat(kilobytes[index] * 1000) + second.repeat(kilobytes[index] * 1000)
+      Exec.register("cell", Script { steps: [:stdout("lasted\n"), :stderr(log)] }, ["{10 + index}"])
+      logs.push(log)
+    }
+
+    (process, reader, _writer) =
+      start_with_error_pipe("cell --from 10 --to 13 --seeds 1 --time-limit 5s -j {jobs}")
+    logged = read_until_quiet(reader)
+    expect process.wait_for_exit(1m) == 0
+    if jobs == 1 { expect logged == logs.join("").bytes }
+    for index, (first, _) in letters {
+      expect logged.filter(byte => byte.lower_ascii() == first[0]) == logs[index].bytes
+    }
+  })
+}

@@ -1,58 +1,104 @@
-// Passes on what the runs write to standard error. They write to a pipe that's always being read,
-// so it makes no difference to them whether anyone is reading the sweep's own.
+// Passes on what the runs write to standard error. Each writes to a pipe of its own that's always
+// being read, so it makes no difference to them whether anyone is reading the sweep's own.
 import exec { Exec }
 import net { Conn, ConnId, Net }
 import tasks
 import ./backlog { Backlog, gap_notice, max_waiting_bytes }
+import ./plan { Run }
 
-// As much as a pipe usually holds.
+// As much as a pipe usually holds. So one read empties it, and splits no line.
 const max_read_bytes = 65_536
 
 // After a signal, how long standard error gets to take the backlog, and then to take a notice.
 const stop_patience = 250ms
 
-// Calls `work` with the writing end of the pipe, and then waits to pass on all that was kept. The
-// runs share the one pipe, which keeps their lines in the order that they were written. If the task
-// is canceled, it only waits for a moment.
-pub fn during<R: Owned>(work: fn(ConnId) -> R) -> R {
+const pipe_added = tasks.Notify.new()
+
+pub shared port Relay = Pipes { add, drain, awaited, pass_on, finish }
+
+pub type Pipes {
+  sink: ConnId?,
+  sources: Map<Run, Conn> = Map(),  // The reading ends, oldest first. A stray keeps its run's open.
+  chunk: List<u8>,
+  kept: Backlog = Backlog.new(),
+}
+
+pub fn Pipes.new() -> Pipes {
   // A standard error that can't be had is as good as closed.
   sink = if Exec.standard_stream(:error) is :ok(stream) { stream } else { none }
-  (source, inlet) = match Exec.pipe() {
+  var chunk = List<u8>()
+  chunk.reserve(max_read_bytes)
+  Pipes { sink, chunk }
+}
+
+// Returns the reading end and the writing end.
+pub fn new_pipe() -> (Conn, Conn) {
+  match Exec.pipe() {
     :ok(read_end, write_end) => (read_end, write_end)
     :failed(cause) => fail cause
   }
+}
 
-  var (answer, kept) = tasks.race(() => work(inlet.id()), () => pass_on(source, sink))
-  kept.add(last_words(source))
+// Reads the pipes that `work` adds, and then waits to pass on all that was kept. If the task is
+// canceled, it only waits for a moment.
+pub fn during<R: Owned>(work: fn() -> R) -> R {
+  answer = tasks.cancel_when(work, keep_reading)
+  var (kept, sink) = Relay.finish()
   if sink is some(stream) and not flush(edit kept, stream) { flush_briefly(kept, stream) }
   answer
 }
 
-// Runs until it's canceled, and returns what it hasn't been able to pass on.
-fn pass_on(source: Conn, sink: ConnId?) -> Backlog {
-  var kept = Backlog.new(), chunk = List<u8>()
+// Runs until it's canceled.
+fn keep_reading() {
   while tasks.yield_now() {
-    to_write: List<ConnId> = if sink is some(stream) and not kept.is_empty() {
-      [stream]
-    } else {
-      []
-    }
-
-    _ = Net.wait_for_any([source.id()], to_write)
-    chunk.clear()
-    _ = Net.read_some(source, edit chunk, max_read_bytes)
-    kept.add(chunk)
-    send(edit kept, sink)
+    (to_read, to_write) = Relay.awaited()
+    waited = tasks.cancel_on_wake(pipe_added, () => Net.wait_for_any(to_read, to_write))
+    if waited is :ready(positions) { Relay.pass_on(positions.filter_map(at => to_read.get(at))) }
   }
-
-  kept
 }
 
-// What's left in the pipe. This can't read to its end, since a stray may still be writing.
-fn last_words(source: Conn) -> List<u8> {
-  var words = List<u8>()
-  while Net.read_some(source, edit words, max_waiting_bytes - words.size) is :ok(1..) {}
-  words
+fn Pipes.add(edit self, run: Run, take source: Conn) {
+  @sources[run] = source
+  pipe_added.wake_all()
+}
+
+// Takes what an ended run left in its pipe, so that it comes before anything from a later run. That
+// may take many reads, since a run can enlarge its pipe. A stray may never stop writing.
+fn Pipes.drain(edit self, run: Run) {
+  source = @sources.get(run)?.id() else return
+  var total = 0
+  while total < max_waiting_bytes and @read(source) is some(count) and count > 0 { total += count }
+}
+
+// The streams to wait for, to read and to write.
+fn Pipes.awaited(self) -> (List<ConnId>, List<ConnId>) {
+  to_read = @sources.map((_, source) => source.id())
+  if @sink is some(stream) and not @kept.is_empty() { (to_read, [stream]) } else { (to_read, []) }
+}
+
+// Each pipe gets one read, so that a run that writes without end can't keep another waiting.
+fn Pipes.pass_on(edit self, ready: List<ConnId>) {
+  for source in ready {
+    if @read(source) is none { Net.close(source) }
+  }
+
+  @sources.retain((_, source) => Net.is_open(source))
+  send(edit @kept, @sink)
+}
+
+// Returns what's still to be passed on, and where to.
+fn Pipes.finish(edit self) -> (Backlog, ConnId?) {
+  for run in @sources.keys() { @drain(run) }
+  (replace(edit @kept, Backlog.new()), @sink)
+}
+
+// Returns how many bytes were read, or none if the pipe has ended.
+fn Pipes.read(edit self, source: ConnId) -> Int? {
+  @chunk.clear()
+  :ok(count) = Net.read_some(source, edit @chunk, max_read_bytes) else return none
+  @kept.add(@chunk)
+  send(edit @kept, @sink)
+  count
 }
 
 // Writes as much as there's room for, without waiting. An ordinary file takes it all.

@@ -15,7 +15,6 @@ pub data Simulator { program: Setting, words: List<Text> }
 pub type Simulators {
   pub readonly time_limit: Duration,
   pub readonly suspensions: Size = 0,  // How many times the sweep has been found to be resumed.
-  pub readonly error_pipe: ConnId,
   processes: Children<Run>,
   running: Map<Run, Running>,
 }
@@ -31,9 +30,9 @@ type Running {
 pub data Ended { ticket: Ticket, outcome: Outcome, status: exec.ExitStatus, timing: Timing }
 pub data Stopped { ticket: Ticket, elapsed: Duration }
 
-pub fn Simulators.new(time_limit: Duration, error_pipe: ConnId) -> Simulators {
+pub fn Simulators.new(time_limit: Duration) -> Simulators {
   // A simulator isn't sent any input, so there's no need for room to queue it.
-  Simulators { time_limit, error_pipe, processes: Children<Run>.new(0), running: Map() }
+  Simulators { time_limit, processes: Children<Run>.new(0), running: Map() }
 }
 
 pub spec fn Simulators.runs(self) -> [Run] { @running.keys() }
@@ -122,6 +121,7 @@ pub fn Simulators.launch(
   simulator: Simulator,
   take ticket: Ticket,
   resumes: SignalQueue,
+  error_pipe: ConnId,
 ) {
   claim exec.start.calls.size == 1 and @ticket_count() == (old self).ticket_count() + 1
   claim every run: Run { @has(run) == ((old self).has(run) or run == old ticket.run) }
@@ -146,7 +146,7 @@ pub fn Simulators.launch(
   // after the simulator does, so only the run's own time limit cuts one short.
   options = exec.Start {
     output: :pipe,
-    error: :conn(@error_pipe),
+    error: :conn(error_pipe),
     group: :tree(@time_limit),
     input_permit: exec.any_input(),  // Any `:conn` needs this, though a writing end can't be read.
   }

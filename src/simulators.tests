@@ -11,9 +11,9 @@ fn outcome_when_seen_after(pause: Duration) -> Outcome? {
     Exec.register("cell", Script { steps: [:sleep(1s), :stdout("lasted\n")] })
     :ok(_read_end, write_end) = Exec.pipe() else panic("a fake pipe can be made")
     var book = Ledger.new(Plan { from: 1, to: 1, step: 1, seeds: 1 }, 1)
-    var pool = Simulators.new(1m, write_end.id())
+    var pool = Simulators.new(1m)
     ticket = book.issue() else panic("the plan has a run")
-    pool.launch(Simulator { program: "cell", words: [] }, ticket, resumes)
+    pool.launch(Simulator { program: "cell", words: [] }, ticket, resumes, write_end.id())
     _ = tasks.sleep(pause)
     while not book.is_complete() {
       pool.wait()

@@ -1,7 +1,6 @@
 // Runs a plan's simulations, a few at a time.
 import children { Children }
 import exec { Exec }
-import net { ConnId }
 import sockets { SignalQueue }
 import system
 import tasks
@@ -10,6 +9,7 @@ import ./outcome { Outcome, column_of, kept, says }
 import ./plan { Count, Plan, Run }
 import ./record { Line }
 import ./recorder { Recorder }
+import ./relay { Relay }
 import ./selection { Table }
 import ./simulators {
   Ended, Simulator, Simulators, exited_cleanly, is_judgment, printed_by, was_launched,
@@ -70,6 +70,7 @@ spec fn has_cause_to_halt(limits: Limits) -> Bool {
     or simulators.any_was_aborted()
     or simulators.was_resumed returned true
     or Recorder.simulator_has_changed returned true
+    or relay.new_pipe failed _
     or Strays.watch failed _
     or is_blocked_by_strays(limits.max_running)
 }
@@ -101,13 +102,12 @@ spec fn are_in_step(book: Ledger, pool: Simulators, reused: Table, limit: Durati
 }
 
 // If the task is canceled, this kills the runs that are going, and records them as aborted.
-// `resumes` is a queue of SIGCONT, and the runs get `error_pipe` as their standard error.
+// `resumes` is a queue of SIGCONT. Call this inside `relay.during`.
 pub fn run(
   simulator: Simulator,
   work: Work,
   limits: Limits,
   resumes: SignalQueue,
-  error_pipe: ConnId,
   edit recorder: Recorder,
 ) -> Sweep {
   // The processes that have been started and not yet recorded never number more than the limit.
@@ -156,14 +156,9 @@ pub fn run(
   claim never uses exec.Exec.signal except [Children.add, Children.wait, Children.stop_all]
 
   // A run shares no stream with the sweep, so whoever is at the other end can't stall or kill it.
-  claim before exec.start(_, options) {
-    options.input is :default
-      and options.output is :pipe
-      and options.error is :conn(given)
-      and identical(given, error_pipe)
-  }
+  claim before exec.start(_, options) { options.input is :default and options.output is :pipe }
 
-  // Nor does it share one with another run, so nothing that it does to its own can reach theirs.
+  // Its standard error is a new pipe, so nothing that it does to that can reach another run either.
   claim before exec.start(_, options) {
     last Exec.pipe returned :ok(_, write_end)
       and options.error is :conn(given)
@@ -171,7 +166,7 @@ pub fn run(
       and after exec.start returned _ { Exec.pipe called }
   }
 
-  // Nor can they stall the timing of the runs, as they could if this wrote anything itself.
+  // Nobody can stall the timing of the runs, as they could if this wrote anything itself.
   claim never uses Log
   claim never uses Stdout
 
@@ -239,7 +234,7 @@ pub fn run(
   }
 
   var book = Ledger.new(work.plan, limits.max_running, work.reused)
-  var pool = Simulators.new(limits.time_limit, error_pipe)
+  var pool = Simulators.new(limits.time_limit)
   var halt: Halt? = none
   while halt is none and recorder.failure is none and not book.is_complete() {
     invariant are_in_step(book, pool, work.reused, limits.time_limit)
@@ -249,8 +244,14 @@ pub fn run(
 
     match next_step(book, strays) {
       :launch => {
+        (read_end, write_end) = relay.new_pipe() catch cause {
+          halt = :cannot_start(cause)
+          break
+        }
+
         ticket = book.issue() else panic("a run is waiting, and a slot is free")
-        pool.launch(simulator, ticket, resumes)
+        Relay.add(ticket.run, read_end)
+        pool.launch(simulator, ticket, resumes, write_end.id())
 
         // Each start takes a moment. Polling between them keeps the earlier runs' times accurate.
         pool.poll()
@@ -268,6 +269,7 @@ pub fn run(
       spec ended_run = ended.ticket.run
       prove is_judgment(ended.outcome, ended_run, kept(printed_by(ended_run)), limits.time_limit)
       prove are_judged(book.outcomes, work.reused, limits.time_limit)
+      Relay.drain(ended.ticket.run)
       (entry, reason) = settle(ended, edit recorder)
       if halt is none { halt = reason }
       recorder.add(Line.of(ended.ticket.run, entry, ended.timing.elapsed))
