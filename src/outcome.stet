@@ -60,6 +60,9 @@ pub fn judge(end: exec.RunResult, output: [u8], timing: Timing, limit: Duration)
   claim if result is :crashed(:signal(signal)) { end.status == :killed(signal) }
   claim if result is :unreadable { end.status is :exited(0) | :too_large }
 
+  // A suspension can make a run fail in any way, so after one, only a verdict can rule out a size.
+  claim if timing.was_suspended { result is :lasted | :starved | :aborted }
+
   late: Outcome = if timing.was_suspended { :aborted } else { :timed_out }
   match end.status {
     :not_runnable | :failed(_) | :canceled | :needs_terminal => :aborted
