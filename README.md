@@ -38,10 +38,10 @@ crashed, like any other.
 
 ### Suspending it
 Ctrl-Z or SIGSTOP suspends the sweep, but not the runs in progress or their clocks, though one that
-writes a lot has to wait for it. Nobody can tell afterwards when such a run ended. So if one would
-count as timed out, it's aborted instead, and the sweep halts: it prints the table so far,
-recommends nothing and exits with 2. A suspension that leaves every run within its limit changes
-nothing, and later runs can time out as usual.
+writes a lot has to wait for it. Nobody can tell afterwards when such a run ended, or whether the
+wait made it fail. So if one would count as timed out, crashed or unreadable, it's aborted instead,
+and the sweep halts: it prints the table so far, recommends nothing and exits with 2. A verdict that
+came in time stands, and earlier and later runs are judged as usual.
 
 ## Keeping your runs
 With `--record FILE`, each run adds a line to FILE as soon as it's judged or aborted, and later
@@ -161,8 +161,8 @@ to any run, the table, the recommendation or the exit code.
   unreadable only if it exited with 0 or printed too much.
 - A run has timed out only if it was killed at its limit, or the sweep saw it end after that. If
   the sweep is held up, a run that was really in time can look late (see Limits).
-- A run that's known to have been in progress during a suspension is never judged to have timed out.
-  If it looks late, it's aborted. Knowing which runs those are is only tested.
+- A run that's known to have been in progress during a suspension keeps a verdict that came in time,
+  and is otherwise aborted. Knowing which runs those are is only tested.
 - A launched run is judged by its own exit and its own output, or else is aborted. A sweep that
   finishes has none aborted.
 - Each run that was launched or reused is counted in the table exactly once, even after Ctrl-C, and
@@ -171,7 +171,7 @@ to any run, the table, the recommendation or the exit code.
 - A sweep halts only if it's interrupted or was suspended, a run can't be started or is stopped by
   the terminal, *strays* (processes that outlive their runs) take every slot or can't be counted,
   the record can't be written, or a recorded simulator is found to have changed. A crash, a timeout
-  or unreadable output never halts it by itself.
+  or unreadable output never halts it, unless it has been suspended.
 
 **The record**
 
@@ -227,7 +227,7 @@ without recording an outcome.
 - Timing a run, killing it at its limit, and that all that it started is gone before the next run
   takes its slot. Also that a free slot is refilled at once, and the wait for strays.
 - Noticing that the terminal has stopped a run.
-- Noticing a suspension, and that one that leaves every run within its limit changes nothing.
+- Noticing a suspension, and that one in which every run gives a verdict in time changes nothing.
 - That a slow, paused or closed standard error changes no report, what reaches it, and when.
 - Which signals halt the sweep, and that it then ends by that signal.
 - The record's text, the time in each line, and that every run that can be reused is.

@@ -430,10 +430,37 @@ test "a suspension either changes nothing, or halts the sweep and says why" (
       expect undisturbed.stdout.lines().has(row) or row.ends_with("aborted")
     }
 
-    // It takes a run that could have been seen late. The 50ms are for starting and ending it.
+    // It takes a run that gives no verdict, or could have been seen late. The 50ms are for starting
+    // and ending it.
     expect fakes.any(fake => {
-      fake.behavior == :hangs or Duration.from_ms(fake.delay_ms) + length + 50ms > 400ms
+      fake.behavior is some(:hangs | :crashes | :garbles)
+        or Duration.from_ms(fake.delay_ms) + length + 50ms > 400ms
     })
+  })
+}
+
+test "of the runs around a suspension, just the one in progress needs a verdict" with scenarios {
+  (earlier, during, later) =
+    (each(Behavior.all), each(Behavior.all), each(Behavior.crashes, Behavior.garbles))
+  with_tool(() => {
+    for index, behavior in [earlier, during, later] {
+      Exec.register("cell", script_for(FakeRun { behavior, delay_ms: 250 }), ["{10 + index}"])
+    }
+
+    process = start_command("cell --from 10 --to 12 --seeds 1 --time-limit 1s -j 1")
+    while Exec.calls.size < 2 { wait(10ms) }
+    suspend(process, 50ms)
+    exit_code = process.wait_for_exit(1m)
+    rows = process.stdout().lines().map(line => "{line}")
+    expect rows[1].ends_with(earlier.failure)
+    if during is :lasts | :starves {
+      expect exit_code != 2
+        and rows[2].ends_with(during.failure)
+        and rows[3].ends_with(later.failure)
+    } else {
+      expect exit_code == 2 and rows.size == 3 and rows[2].ends_with("aborted")
+      expect process.stderr().contains("suspended")
+    }
   })
 }
 

@@ -8,7 +8,7 @@ pub type Outcome =
   | crashed(Crash)
   | timed_out
   | unreadable
-  | aborted  // The run couldn't be started, was stopped early, or couldn't be timed.
+  | aborted  // The run couldn't be started, was stopped early, or failed during a suspension.
 
 pub type Crash = exit_code(Int) | signal(Int)
 
@@ -45,13 +45,15 @@ pub spec fn was_aborted(status: exec.ExitStatus) -> Bool {
 pub data Timing { elapsed: Duration, was_suspended: Bool = false }
 
 // A run can end by itself after its limit, if the sweep was too busy to kill it on time, and that's
-// a timeout too. But after a suspension, nobody can tell when a run that looks late really ended.
+// a timeout too.
 pub fn judge(end: exec.RunResult, output: [u8], timing: Timing, limit: Duration) -> Outcome {
   spec ended_well = end.status is :exited(0) and end.complete and timing.elapsed <= limit
+  spec has_verdict = ended_well and (says(output, "lasted") or says(output, "starved"))
   spec looks_late = end.status is :timed_out or timing.elapsed > limit
   claim (result is :lasted) == (ended_well and says(output, "lasted"))
   claim (result is :starved) == (ended_well and says(output, "starved"))
-  claim (result is :aborted) == (was_aborted(end.status) or (looks_late and timing.was_suspended))
+  claim (result is :aborted)
+    == (was_aborted(end.status) or (timing.was_suspended and not has_verdict))
 
   // A size is only ruled out for what its run really did.
   claim (result is :timed_out)
@@ -63,15 +65,20 @@ pub fn judge(end: exec.RunResult, output: [u8], timing: Timing, limit: Duration)
   // A suspension can make a run fail in any way, so after one, only a verdict can rule out a size.
   claim if timing.was_suspended { result is :lasted | :starved | :aborted }
 
-  late: Outcome = if timing.was_suspended { :aborted } else { :timed_out }
-  match end.status {
+  seen: Outcome = match end.status {
     :not_runnable | :failed(_) | :canceled | :needs_terminal => :aborted
-    :timed_out => late
-    _ if timing.elapsed > limit => late
+    :timed_out => :timed_out
+    _ if timing.elapsed > limit => :timed_out
     :exited(0) if end.complete => read_verdict(output)
     :exited(0) | :too_large => :unreadable
     :exited(code) => :crashed(:exit_code(code))
     :killed(signal) => :crashed(:signal(signal))
+  }
+
+  if timing.was_suspended and seen is :timed_out | :crashed(_) | :unreadable {
+    :aborted
+  } else {
+    seen
   }
 }
 

@@ -30,7 +30,7 @@ test "a run is timed from its launch until it's seen to end" {
   expect outcome_when_seen_after(1m + 10ms) == :timed_out
 }
 
-test "a suspension only matters to a run that's seen to end late" {
+test "a suspension only matters to a run that lasts if it's seen to end late" {
   Signals.after(30s, :cont)
   expect outcome_when_seen_after(50s) == :lasted
 

@@ -374,7 +374,7 @@ pub Halt is Shown {
       :cannot_start(cause) => "the simulator couldn't be started ({cause})"
       :no_free_slot => "every slot is taken by a process that outlived its run"
       :needs_terminal => "the simulator was stopped for using the terminal"
-      :suspended => "the sweep was suspended and can't tell whether a run ended in time"
+      :suspended => "the sweep was suspended and can't tell whether that's why a run failed"
       :simulator_changed => "the simulator, or what it depends on, changed during the sweep"
       :cannot_record(cause) => "the record couldn't be written ({cause})"
     }
