@@ -13,10 +13,11 @@ END
 chmod +x chatty
 
 # Sweeps on a new terminal that has the setting $1, and saves the report and the exit code in out.
+# It runs ./chatty with a limit of 30s, unless $2 says otherwise.
 sweep_on_terminal() {
-  python3 -c 'import pty, sys; pty.spawn(["sh", "-c", sys.argv[1]])' "stty $1"'
-    "$PROGRAM" ./chatty --from 1 --to 3 --seeds 1 --time-limit 30s -j 1 > out
-    echo "exit code $?" >> out' < /dev/null > screen
+  python3 -c 'import pty, sys; pty.spawn(["sh", "-c", sys.argv[1]])' "stty $1
+    \"\$PROGRAM\" ${2-./chatty --time-limit 30s} --from 1 --to 3 --seeds 1 -j 1 > out
+    echo exit code \$? >> out" < /dev/null > screen
 }
 
 # With tostop, the terminal stops any background process that writes to it, but a run doesn't.
@@ -38,7 +39,16 @@ buffer  lasted  starved  crashed  timed out  unreadable  aborted  first failure
      2       0        0        0          0           0        1  seed 1: aborted
 exit code 2
 END
-sweep_on_terminal -tostop
-diff expected out
-grep -q "Password: " screen && grep -q "stopped for using the terminal" screen ||
-  { cat screen; exit 1; }
+expect_halt() {
+  sweep_on_terminal -tostop "$1"
+  diff expected out && grep -q "Password: " screen &&
+    grep -q "stopped for using the terminal" screen || { echo "$1"; cat screen; exit 1; }
+}
+
+expect_halt "./chatty --time-limit 30s"
+
+# That's so under timeout, which isn't stopped itself, and if a helper asks after the simulator has
+# exited.
+expect_halt "timeout --arg 60 --arg ./chatty --time-limit 2s"
+echo '{ sleep 0.2; ./chatty "$@" > /dev/null; } & echo lasted' > helped
+expect_halt "sh --arg helped --time-limit 2s"
