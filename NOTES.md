@@ -29,7 +29,10 @@ None.
 - A sweep that was cut short recommends nothing.
 - A run that can't be started halts the sweep, and the runs in progress are killed. They're all in
   the table as aborted. So a `--jobs` that's more than the machine allows can't rule out good sizes.
-- So does a run that the terminal stops, as it does one that asks for a password.
+- So does a run that the terminal stops, as it does one that asks for a password. That goes for
+  any of its processes, whatever the run would have gone on to say.
+- Linux doesn't always say why a process was stopped, as under sudo. On a terminal, such a stop is
+  put down to the terminal once it has been seen twice running.
 - The sweep knows that it was suspended by the SIGCONT that resumes it. So any SIGCONT counts as a
   suspension, and a freeze that sends none, such as `docker pause`, doesn't.
 - SIGTERM and SIGHUP act as Ctrl-C does. After printing its table, the sweep ends by that signal.

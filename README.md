@@ -118,6 +118,10 @@ out/cell models an 8-hour shift that starts with a full buffer. The cell takes a
 seconds. The feeder adds one every 50 seconds, but jams about once an hour, for 1 to 15 minutes.
 Those figures are made up, and are at the top of src/cell/shift.stet.
 
+### The terminal
+Runs are in the background, so the terminal stops one that asks for a password. It's then aborted,
+and the sweep halts and says why. That's so whichever of the run's processes asks.
+
 ### Its standard error
 Each run's standard error is a pipe of its own, so what it does to that can't upset another run. The
 sweep passes on what's written there as it comes, unchanged. What each run writes stays in order, as
@@ -133,6 +137,11 @@ to any run, the table, the recommendation or the exit code.
 ## Limits
 - A start takes a millisecond or two. If the sweep is suspended just then, for over 30 seconds, that
   run is aborted and the sweep halts as "suspended", even if the time limit is longer.
+- A password prompt from a process that the simulator started is only noticed on Linux. The sweep
+  looks ten times a second, or less often if there are hundreds of processes, and just before the
+  time limit. A run that gives up on its prompt between two looks is judged as usual.
+- Inside `$(…)` in an interactive shell, the terminal stops nothing. A prompt there fails at once,
+  and the run is judged by what it does next.
 - A write to standard error blocks if it goes to a file on a stalled disk, and may if it goes to
   another user's terminal, as after `su`. The sweep and any run that writes are held up meanwhile,
   so a stall as long as the time limit can time a run out.
@@ -226,7 +235,7 @@ without recording an outcome.
   environment, and no input.
 - Timing a run, killing it at its limit, and that all that it started is gone before the next run
   takes its slot. Also that a free slot is refilled at once, and the wait for strays.
-- Noticing that the terminal has stopped a run.
+- Noticing that the terminal has stopped any of a run's processes.
 - Noticing a suspension, and that one in which every run gives a verdict in time changes nothing.
 - That a slow, paused or closed standard error changes no report, what reaches it, and when.
 - Which signals halt the sweep, and that it then ends by that signal.

@@ -1,6 +1,6 @@
 // The simulator processes that are running. Each holds its ticket until it has ended.
 import children { Children }
-import exec
+import exec { Exec }
 import net { ConnId }
 import sockets { SignalQueue }
 import system
@@ -8,6 +8,7 @@ import tasks
 import ./ledger { Ticket }
 import ./outcome { Outcome, Output, Timing, kept, was_aborted }
 import ./plan { Run }
+import ./prompts { Lookout }
 
 // What the user asked to run. Each run adds its own size and seed.
 pub data Simulator { program: Setting, words: List<Text> }
@@ -17,6 +18,7 @@ pub type Simulators {
   pub readonly suspensions: Size = 0,  // How many times the sweep has been found to be resumed.
   processes: Children<Run>,
   running: Map<Run, Running>,
+  lookout: Lookout,
 }
   claim every run, running in @running { running.ticket.run == run }
 
@@ -32,7 +34,7 @@ pub data Stopped { ticket: Ticket, elapsed: Duration }
 
 pub fn Simulators.new(time_limit: Duration) -> Simulators {
   // A simulator isn't sent any input, so there's no need for room to queue it.
-  Simulators { time_limit, processes: Children<Run>.new(0), running: Map() }
+  Simulators { time_limit, processes: Children<Run>.new(0), running: Map(), lookout: Lookout.new() }
 }
 
 pub spec fn Simulators.runs(self) -> [Run] { @running.keys() }
@@ -132,12 +134,8 @@ pub fn Simulators.launch(
   if was_resumed(resumes) { @suspensions += 1 }
 
   run = ticket.run
-  running = Running {
-    ticket,
-    started_at: Clock.monotonic(),
-    earlier_suspensions: @suspensions,
-    output: Output.new(),
-  }
+  started_at = Clock.monotonic()
+  running = Running { ticket, started_at, earlier_suspensions: @suspensions, output: Output.new() }
 
   if @running.put(run, running) is not none { panic("a run has only one ticket") }
 
@@ -153,10 +151,20 @@ pub fn Simulators.launch(
 
   started = exec.start(command_for(simulator, run), options)
   if not @processes.add(run, started, @time_limit) { panic("a run has only one process") }
+  if @processes.child(run) is some(child) {
+    @lookout.watch(run, Exec.pid(child), started_at + @time_limit)
+  }
 }
 
-// Waits until some process prints or ends, and kills any that are past the time limit.
-pub fn Simulators.wait(edit self) { @processes.wait() }
+// Whether the terminal has stopped a process that a simulator started. Ask before each `wait` or
+// `poll`, which might kill it.
+pub fn Simulators.has_prompt(edit self) -> Bool { @lookout.finds_prompt() }
+
+// Waits until some process prints or ends, or it's time to ask `has_prompt` again. It kills any
+// that are past the time limit.
+pub fn Simulators.wait(edit self) {
+  tasks.limit_waits(@lookout.time_to_next_look(), () => @processes.wait())
+}
 
 // Does the same work as `wait`, but returns at once.
 pub fn Simulators.poll(edit self) { tasks.limit_waits(0s, () => @processes.wait()) }
@@ -212,6 +220,7 @@ pub fn Simulators.next_ended(edit self, resumes: SignalQueue) -> Ended? {
       :exited(run, end) => {
         running = @running.swap_remove(run) else panic("every process has a ticket")
         elapsed = Clock.monotonic() - running.started_at
+        @lookout.forget(run)
 
         // This comes after the clock is read, so that it finds any suspension in that time.
         if was_resumed(resumes) { @suspensions += 1 }

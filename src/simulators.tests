@@ -1,9 +1,12 @@
 import exec { FakeExec, FakeStreams, Script, Scripts }
 import sockets { FakeSignals }
+import system { FakeDisk }
+import unix { FakeProcess }
 import ./ledger { Ledger }
 import ./plan { Plan }
 
 with Exec, Scripts = FakeExec.new(), Net = FakeStreams.new(), Signals = FakeSignals.new()
+with Fs, Disk, FileInfo, FileControl = FakeDisk.new(), Process = FakeProcess.new()
 
 // Launches a run that lasts, with a limit of a minute, and doesn't look at it until after `pause`.
 fn outcome_when_seen_after(pause: Duration) -> Outcome? {

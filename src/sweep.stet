@@ -70,6 +70,7 @@ spec fn has_cause_to_halt(limits: Limits) -> Bool {
     or simulators.any_was_aborted()
     or simulators.was_resumed returned true
     or Recorder.simulator_has_changed returned true
+    or Simulators.has_prompt returned true
     or relay.new_pipe failed _
     or Strays.watch failed _
     or is_blocked_by_strays(limits.max_running)
@@ -242,7 +243,8 @@ pub fn run(
     invariant are_judged(book.outcomes, work.reused, limits.time_limit)
     invariant if halt is none { none_aborted(book.outcomes) } else { has_cause_to_halt(limits) }
 
-    match next_step(book, strays) {
+    step: Step = if pool.has_prompt() { :halt(:needs_terminal) } else { next_step(book, strays) }
+    match step {
       :launch => {
         (read_end, write_end) = relay.new_pipe() catch cause {
           halt = :cannot_start(cause)

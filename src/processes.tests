@@ -1,0 +1,20 @@
+import system { FakeDisk }
+
+with Fs, Disk, FileInfo, FileControl = FakeDisk.new()
+
+test "a status is read whatever the process is called" (name: Text) {
+  Fs.files["/proc/9/stat"] = concat(["9 ({name}) T 8 7 6 34816 ", "0 ".repeat(44), "21\n"])
+  expect status(9) == Status { is_stopped: true, parent: 8, terminal: 34_816, stop_signal: 21 }
+}
+
+test "a process that has gone has no status and no children" {
+  expect status(9) is none and children(9).is_empty()
+}
+
+test "descendants are found through every thread" {
+  for (thread, listed) in [("1/task/1", "3 4 "), ("1/task/2", "5 "), ("5/task/5", "6 ")] {
+    Fs.files["/proc/{thread}/children"] = copy listed.bytes
+  }
+
+  expect descendants(1) == [3, 4, 5, 6]
+}
