@@ -1,29 +1,61 @@
 #!/bin/sh
-# Suspends the real sweep's job thousands of times while it starts quick runs. About one time in 300
-# lands just as a run is leaving the job's process group.
+# Suspends the real sweep thousands of times, in each way, while it starts quick runs. About one
+# SIGSTOP to its job in 300 lands just as a run is leaving the job's process group.
 set -eu
 
 command -v python3 > /dev/null || { echo "python3 isn't installed" > "$SKIP_FILE"; exit 0; }
 
 python3 - <<'END'
-import os, random, signal, subprocess, sys, time
+import os, random, subprocess, sys, time
+from signal import SIGCONT, SIGSTOP, SIGTERM, SIGTSTP
 
-options = "--from 480 --to 480 --seeds 100000000 --time-limit 10m".split()
-sweep = subprocess.Popen(
-    [os.environ["PROGRAM"], os.environ["BIN"] + "/cell"] + options,
-    stdout=subprocess.PIPE, stderr=subprocess.STDOUT, text=True, preexec_fn=os.setpgrp)
-try:
-    time.sleep(0.5)
-    for _ in range(2000):
-        time.sleep(random.uniform(0.001, 0.003))
-        os.killpg(sweep.pid, signal.SIGSTOP)
+def suspend(send, signal):
+    time.sleep(random.uniform(0, 0.002))
+    send(sweep.pid, signal)
+    time.sleep(0.001)
+
+def expect_another_run():
+    size, deadline = os.path.getsize("log"), time.monotonic() + 20
+    while os.path.getsize("log") == size:
+        if time.monotonic() > deadline: sys.exit("the sweep didn't carry on")
         time.sleep(0.001)
-        os.killpg(sweep.pid, signal.SIGCONT)
 
-    os.killpg(sweep.pid, signal.SIGTERM)
-    report = sweep.communicate(timeout=30)[0]
+def state(pid):
+    return open(f"/proc/{pid}/stat").read().rsplit(")")[-1].split()[0]
+
+def is_held_in_a_start():
+    if state(sweep.pid) != "D": return False
+    children = open(f"/proc/{sweep.pid}/task/{sweep.pid}/children").read().split()
+    try:
+        return any(state(child) == "T" and os.getpgid(int(child)) != sweep.pid for child in children)
+    except OSError:
+        return False
+
+options = "--from 1 --to 1 --seeds 100000000 --time-limit 10m".split()
+sweep = subprocess.Popen(
+    [os.environ["PROGRAM"], "sh", "--arg=-c", "--arg", "echo >&2; echo lasted"] + options,
+    stdout=subprocess.PIPE, stderr=open("log", "w"), text=True, preexec_fn=os.setpgrp)
+try:
+    expect_another_run()
+    others = [(os.killpg, SIGTSTP), (os.kill, SIGSTOP), (os.kill, SIGTSTP)]
+    for send, signal in [(os.killpg, SIGSTOP)] * 1500 + others * 200:
+        suspend(send, signal)
+        send(sweep.pid, SIGCONT)
+        expect_another_run()
+
+    # `kill %1` still gets a table, even if the job was suspended at that moment.
+    for _ in range(2000):
+        os.killpg(sweep.pid, SIGCONT)
+        suspend(os.killpg, SIGSTOP)
+        if is_held_in_a_start(): break
+
+    os.killpg(sweep.pid, SIGTERM)
+    os.killpg(sweep.pid, SIGCONT)
+    table = sweep.communicate(timeout=30)[0].splitlines()
 finally:
     sweep.kill()
 
-if not report.startswith("buffer") or "was interrupted" not in report: sys.exit(report)
+# No run starved, crashed, timed out or was unreadable.
+if len(table) != 2 or table[1].split()[2:6] != ["0"] * 4: sys.exit(f"the table was {table}")
+if "was interrupted" not in open("log").read(): sys.exit("the sweep gave another reason")
 END
