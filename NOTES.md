@@ -35,6 +35,7 @@ None.
   put down to the terminal once it has been seen twice running.
 - The sweep knows that it was suspended by the SIGCONT that resumes it. So any SIGCONT counts as a
   suspension, and a freeze that sends none, such as `docker pause`, doesn't.
+- A suspended sweep is resumed by SIGCONT to its job, even if SIGSTOP came as a run was starting.
 - SIGTERM and SIGHUP act as Ctrl-C does. After printing its table, the sweep ends by that signal.
   Under nohup, SIGHUP is ignored. Any other fatal signal, such as Ctrl-\, ends it with no table.
 - A signal that comes once the runs are over, while the sweep waits for standard error, doesn't cut

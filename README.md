@@ -137,6 +137,9 @@ to any run, the table, the recommendation or the exit code.
 ## Limits
 - A start takes a millisecond or two. If the sweep is suspended just then, for over 30 seconds, that
   run is aborted and the sweep halts as "suspended", even if the time limit is longer.
+- SIGSTOP to the whole job can also catch a start so that the job's SIGCONT misses it. A second
+  thread then resumes it within a tenth of a second. That needs Linux's /proc, and without it or the
+  thread, the sweep can hang. Ctrl-Z is safe either way.
 - A password prompt from a process that the simulator started is only noticed on Linux. The sweep
   looks ten times a second, or less often if there are hundreds of processes, and just before the
   time limit. A run that gives up on its prompt between two looks is judged as usual.
@@ -227,8 +230,9 @@ without recording an outcome.
 - They don't show that a sweep ends. One that's still stuck about 15 seconds after Ctrl-C, SIGTERM
   or SIGHUP ends with no table.
 - They don't show that it never panics. These are checked at run time, and would end it with no
-  table: that no run has two tickets or two processes at once, that a free slot has a ticket, and
-  that all that `children` reports is the standard output or the end of a run in progress.
+  table: that no run has two tickets or two processes at once, that a free slot has a ticket, that
+  the record is handed to the sweep once, and that all that `children` reports is the standard
+  output or the end of a run in progress.
 
 ## What's only tested
 - What a real simulator gets: its words, byte for byte, its size and seed, the sweep's folder and
@@ -237,6 +241,7 @@ without recording an outcome.
   takes its slot. Also that a free slot is refilled at once, and the wait for strays.
 - Noticing that the terminal has stopped any of a run's processes.
 - Noticing a suspension, and that one in which every run gives a verdict in time changes nothing.
+- That the sweep carries on when it's resumed, whenever it was suspended.
 - That a slow, paused or closed standard error changes no report, what reaches it, and when.
 - Which signals halt the sweep, and that it then ends by that signal.
 - The record's text, the time in each line, and that every run that can be reused is.

@@ -3,14 +3,16 @@ import cli
 import exec { Exec }
 import io
 import sockets
+import unix { ProcessControl, SignalKind }
 import ./history { History }
 import ./outcome { Outcome, column_of }
 import ./plan { BufferSize, Count, Plan, Run }
 import ./recorder { Recorder }
 import ./relay { Relay }
 import ./report { Reuse }
+import ./rescue
 import ./selection { Table }
-import ./simulators { Simulator, exited_cleanly, printed_by }
+import ./simulators { Simulator }
 import ./sources { Sources }
 import ./sweep { Limits, Sweep, Work }
 
@@ -85,11 +87,53 @@ fn open_record(options: Options) -> (Recorder, History?) {
   (keeper, earlier)
 }
 
-fn run_sweep(simulator: Simulator, work: Work, limits: Limits, edit keeper: Recorder) -> Sweep {
+// Code that runs beside another thread can't change what it captures, so it collects the recorder.
+locked port Handover = Parcel { collect }
+
+type Parcel { keeper: Recorder? }
+
+fn Parcel.collect(edit self) -> Recorder { @keeper.take() else panic("there's one sweep") }
+
+// What `main` needs to know of a sweep. `sweep.run`'s claims don't reach it from another task.
+spec fn answers(swept: Sweep, work: Work) -> Bool {
+  sweep.keeps_reused(swept.outcomes, work.reused)
+    and if swept.halt is none {
+      every run: Run { swept.outcomes.has(run) == work.plan.has(run) }
+    }
+}
+
+fn run_sweep(
+  simulator: Simulator,
+  work: Work,
+  limits: Limits,
+  take keeper: Recorder,
+) -> (Sweep, SignalKind?) {
+  claim any sweep.run(_, given, _, _, _) returned swept {
+    identical(result.0, swept) and identical(given, work)
+  }
+
+  claim any run_relayed returned swept { identical(result.0, swept) and answers(swept, work) }
+
+  with Handover = Parcel { keeper } {
+    sockets.until_signal([:int, :term, :hup], stop_grace, () => {
+      sockets.receive_signals([:cont], resumes => rescue.during(() => {
+        run_relayed(simulator, work, limits, resumes)
+      }))
+    })
+  }
+}
+
+fn run_relayed(
+  simulator: Simulator,
+  work: Work,
+  limits: Limits,
+  resumes: sockets.SignalQueue,
+) -> Sweep {
+  claim answers(result, work)
+
+  var keeper = Handover.collect()
   with Relay = relay.Pipes.new() {
-    relay.during(() => sockets.receive_signals([:cont], resumes => {
-      sweep.run(simulator, work, limits, resumes, edit keeper)
-    }))
+    relay.during(() => sweep.run(simulator, work, limits, resumes, edit keeper))
   }
 }
 
@@ -114,10 +158,19 @@ spec fn is_on_record(run: Run, entry: Outcome, limit: Duration) -> Bool {
   }
 }
 
+// `sweep.run` claims that such a run exited cleanly and printed just "lasted". That can't be said
+// here, since it has a task of its own.
+spec fn was_run_and_lasted(run: Run) -> Bool {
+  any sweep.run(_, work, _, _, _) returned swept {
+    swept.outcomes.get(run) == :lasted and not work.reused.has(run)
+  }
+}
+
 fn main() -> u8 {
   // There's one sweep, which is the one that was asked for, and nothing else starts a process.
-  claim never uses programs except [sweep.run, Exec.standard_stream]
-  claim sweep.run.calls.size <= 1
+  claim never uses programs except [sweep.run, Exec.standard_stream, ProcessControl.signal]
+  claim before ProcessControl.signal(_, signal) { signal is :cont }
+  claim if succeeds { sweep.run.calls.size <= 1 }
   claim before sweep.run(simulator, work, limits, _, _) {
     any cli.read<Options> returned options { options.asks_for(simulator, work.plan, limits) }
   }
@@ -136,8 +189,10 @@ fn main() -> u8 {
     }
   }
 
-  // The sweep's lines go to the record that was opened.
-  claim before sweep.run(_, _, _, _, given) {
+  // The sweep's lines go to the record that was opened. A recorder can't be copied, and there's no
+  // other that the sweep could be given.
+  claim recorder.open never called or Recorder.off never called
+  claim before run_sweep(_, _, _, given) {
     every recorder.open returned opened { identical(given, opened.0) }
   }
 
@@ -169,8 +224,7 @@ fn main() -> u8 {
       any cli.read<Options> returned options {
         options.from <= buffer <= options.to and every seed in 1..=options.seeds {
           run = Run { buffer, seed }
-          (exited_cleanly(run) and outcome.says(printed_by(run), "lasted"))
-            or is_on_record(run, :lasted, options.time_limit)
+          was_run_and_lasted(run) or is_on_record(run, :lasted, options.time_limit)
         }
       }
     }
@@ -180,7 +234,7 @@ fn main() -> u8 {
   simulator = Simulator { program: options.simulator.setting(), words: options.words }
   runs = Plan { from: options.from, to: options.to, step: options.step, seeds: options.seeds }
   limits = Limits { max_running: options.jobs, time_limit: options.time_limit }
-  var (keeper, earlier) = open_record(options) catch refusal {
+  (keeper, earlier) = open_record(options) catch refusal {
     if refusal is :invalid(:other_simulator) and not options.words.is_empty() {
       return io.report(exit_refused, "sweep: {refusal}, or it was begun with other --arg words")
     }
@@ -190,18 +244,14 @@ fn main() -> u8 {
 
   reused = if earlier is some(kept) { kept.reusable(runs, limits.time_limit) } else { Table() }
   work = Work.new(runs, reused)
-  (swept, received) = sockets.until_signal([:int, :term, :hup], stop_grace, () => {
-    run_sweep(simulator, work, limits, edit keeper)
-  })
+  (swept, received) = run_sweep(simulator, work, limits, keeper)
 
   prove every run, entry in swept.outcomes {
     if entry is :lasted and work.reused.has(run) { is_on_record(run, :lasted, options.time_limit) }
   }
 
   prove every run, entry in swept.outcomes {
-    if entry is :lasted and not work.reused.has(run) {
-      exited_cleanly(run) and outcome.says(printed_by(run), "lasted")
-    }
+    if entry is :lasted and not work.reused.has(run) { was_run_and_lasted(run) }
   }
 
   prove if swept.halt is none {

@@ -2,8 +2,14 @@
 // no children. That's so of them all on a system with no /proc.
 import io
 
+// PF_FORKNOEXEC, among a process's flags.
+const forked_without_exec = 0x40
+
 pub data Status {
+  name: List<u8>,
   is_stopped: Bool,
+  is_held: Bool,  // It's in a wait that signals don't end, as for vfork or a disk.
+  has_execed: Bool,
   parent: Int,
   terminal: Int,  // The device that controls it, or 0.
   // The signal that stopped it. That's 0 if its parent has been told, or it's another user's.
@@ -17,9 +23,14 @@ pub fn status(pid: Int) -> Status? {
 // The fields are numbered as in proc(5). The second is a name in parentheses, which may hold
 // anything.
 fn parse_status(line: [u8]) -> Status? {
-  from_third = (try line.cut_last(')').1).words().list()
+  (up_to_name, rest) = line.cut_last(')')
+  from_third = (try rest).words().list()
+  state = try from_third.first()
   Status {
-    is_stopped: (try from_third.first()) == "T",
+    name: try up_to_name.cut('(').1,
+    is_stopped: state == "T",
+    is_held: state == "D",
+    has_execed: ((try field(from_third, 9)) & forked_without_exec) == 0,
     parent: try field(from_third, 4),
     terminal: try field(from_third, 7),
     stop_signal: try field(from_third, 52),

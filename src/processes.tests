@@ -3,8 +3,17 @@ import system { FakeDisk }
 with Fs, Disk, FileInfo, FileControl = FakeDisk.new()
 
 test "a status is read whatever the process is called" (name: Text) {
-  Fs.files["/proc/9/stat"] = concat(["9 ({name}) T 8 7 6 34816 ", "0 ".repeat(44), "21\n"])
-  expect status(9) == Status { is_stopped: true, parent: 8, terminal: 34_816, stop_signal: 21 }
+  Fs.files["/proc/9/stat"] =
+    concat(["9 ({name}) T 8 7 6 34816 6 4194368 ", "0 ".repeat(42), "21\n"])
+  expect status(9) == Status {
+    name: copy name.bytes,
+    is_stopped: true,
+    is_held: false,
+    has_execed: false,
+    parent: 8,
+    terminal: 34_816,
+    stop_signal: 21,
+  }
 }
 
 test "a process that has gone has no status and no children" {

@@ -158,11 +158,17 @@ pub fn Simulators.launch(
 
 // Whether the terminal has stopped a process that a simulator started. Ask before each `wait` or
 // `poll`, which might kill it.
-pub fn Simulators.has_prompt(edit self) -> Bool { @lookout.finds_prompt() }
+pub fn Simulators.has_prompt(edit self) -> Bool {
+  claim identical(self, Simulators { ..old self, lookout: @lookout })
+
+  @lookout.finds_prompt()
+}
 
 // Waits until some process prints or ends, or it's time to ask `has_prompt` again. It kills any
 // that are past the time limit.
 pub fn Simulators.wait(edit self) {
+  claim identical(self, Simulators { ..old self, processes: @processes })
+
   tasks.limit_waits(@lookout.time_to_next_look(), () => @processes.wait())
 }
 

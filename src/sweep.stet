@@ -57,6 +57,10 @@ spec fn are_judged(outcomes: Table, reused: Table, limit: Duration) -> Bool {
   }
 }
 
+pub spec fn keeps_reused(outcomes: Table, reused: Table) -> Bool {
+  every each_run, entry in reused { outcomes.get(each_run) == entry }
+}
+
 spec fn none_aborted(outcomes: Table) -> Bool {
   every _, entry in outcomes { entry is not :aborted }
 }
@@ -184,9 +188,8 @@ pub fn run(
   }
 
   // A reused run isn't launched, and its entry is as it was.
-  claim every each_run, entry in work.reused {
-    result.outcomes.get(each_run) == entry and not was_launched(each_run)
-  }
+  claim keeps_reused(result.outcomes, work.reused)
+  claim every each_run, _ in work.reused { not was_launched(each_run) }
 
   // A sweep that wasn't halted has an outcome for each run of the plan, and for no other.
   claim if result.halt is none {
@@ -240,6 +243,7 @@ pub fn run(
   while halt is none and recorder.failure is none and not book.is_complete() {
     invariant are_in_step(book, pool, work.reused, limits.time_limit)
     invariant holds_launched_runs(book, work.reused)
+    invariant keeps_reused(book.outcomes, work.reused)
     invariant are_judged(book.outcomes, work.reused, limits.time_limit)
     invariant if halt is none { none_aborted(book.outcomes) } else { has_cause_to_halt(limits) }
 
@@ -265,6 +269,7 @@ pub fn run(
     while pool.next_ended(resumes) is some(ended) {
       invariant are_in_step(book, pool, work.reused, limits.time_limit)
       invariant holds_launched_runs(book, work.reused)
+      invariant keeps_reused(book.outcomes, work.reused)
       invariant are_judged(book.outcomes, work.reused, limits.time_limit)
       invariant if halt is none { none_aborted(book.outcomes) } else { has_cause_to_halt(limits) }
 
