@@ -35,13 +35,13 @@ None.
   put down to the terminal once it has been seen twice running.
 - The sweep knows that it was suspended by the SIGCONT that resumes it. So any SIGCONT counts as a
   suspension, and a freeze that sends none, such as `docker pause`, doesn't.
-- A suspended sweep is resumed by SIGCONT to its job, even if SIGSTOP came as a run was starting.
 - SIGTERM and SIGHUP act as Ctrl-C does. After printing its table, the sweep ends by that signal.
   Under nohup, SIGHUP is ignored. Any other fatal signal, such as Ctrl-\, ends it with no table.
 - A signal that comes once the runs are over, while the sweep waits for standard error, doesn't cut
   the sweep short. It prints its whole report, and then ends by that signal.
 - A halted sweep gives its reason after the table, and a paused standard error can hold that up.
   After a signal, it's for a few seconds at most.
+- What two runs write to standard error at nearly the same time may be passed on in either order.
 - A standard error that refuses a write, as a full disk does, counts as closed.
 - Under `stty tostop`, a sweep in the background is suspended when it passes on what a run wrote.
 - A run that times out is killed at once, with every process that it started.

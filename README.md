@@ -145,6 +145,8 @@ to any run, the table, the recommendation or the exit code.
   time limit. A run that gives up on its prompt between two looks is judged as usual.
 - Inside `$(…)` in an interactive shell, the terminal stops nothing. A prompt there fails at once,
   and the run is judged by what it does next.
+- Each run in progress takes about six file descriptors. A `--jobs` that needs more than the hard
+  limit on open files halts the sweep.
 - A write to standard error blocks if it goes to a file on a stalled disk, and may if it goes to
   another user's terminal, as after `su`. The sweep and any run that writes are held up meanwhile,
   so a stall as long as the time limit can time a run out.
@@ -180,10 +182,10 @@ to any run, the table, the recommendation or the exit code.
 - Each run that was launched or reused is counted in the table exactly once, even after Ctrl-C, and
   no other run is. Its outcome is never changed.
 - A sweep that finishes has an outcome for each size and seed that you asked for, and no other.
-- A sweep halts only if it's interrupted or was suspended, a run can't be started or is stopped by
-  the terminal, *strays* (processes that outlive their runs) take every slot or can't be counted,
-  the record can't be written, or a recorded simulator is found to have changed. A crash, a timeout
-  or unreadable output never halts it, unless it has been suspended.
+- A sweep halts only if it's interrupted or was suspended, a run can't be started or is found to be
+  stopped by the terminal, *strays* (processes that outlive their runs) take every slot or can't be
+  counted, the record can't be written, or a recorded simulator is found to have changed. A crash, a
+  timeout or unreadable output never halts it, unless it has been suspended.
 
 **The record**
 
