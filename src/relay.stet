@@ -12,7 +12,7 @@ const max_read_bytes = 65_536
 // After a signal, how long standard error gets to take the backlog, and then to take a notice.
 const stop_patience = 250ms
 
-const pipe_added = tasks.Notify.new()
+const pipes_changed = tasks.Notify.new()
 
 pub shared port Relay = Pipes { add, drain, awaited, pass_on, finish }
 
@@ -52,14 +52,14 @@ pub fn during<R: Owned>(work: fn() -> R) -> R {
 fn keep_reading() {
   while tasks.yield_now() {
     (to_read, to_write) = Relay.awaited()
-    waited = tasks.cancel_on_wake(pipe_added, () => Net.wait_for_any(to_read, to_write))
+    waited = tasks.cancel_on_wake(pipes_changed, () => Net.wait_for_any(to_read, to_write))
     if waited is :ready(positions) { Relay.pass_on(positions.filter_map(at => to_read.get(at))) }
   }
 }
 
 fn Pipes.add(edit self, run: Run, take source: Conn) {
   @sources[run] = source
-  pipe_added.wake_all()
+  pipes_changed.wake_all()
 }
 
 // Takes what an ended run left in its pipe, so that it comes before anything from a later run. That
@@ -68,6 +68,9 @@ fn Pipes.drain(edit self, run: Run) {
   source = @sources.get(run)?.id() else return
   var total = 0
   while total < max_waiting_bytes and @read(source) is some(count) and count > 0 { total += count }
+
+  // What was kept may need a wait for room that the reading task hasn't asked for.
+  pipes_changed.wake_all()
 }
 
 // The streams to wait for, to read and to write.
