@@ -2,18 +2,16 @@
 import cli
 import exec { Exec }
 import io
-import sockets
-import unix { ProcessControl, SignalKind }
+import unix { ProcessControl }
 import ./history { History }
 import ./outcome { Outcome, column_of }
 import ./plan { BufferSize, Count, Plan, Run }
 import ./recorder { Recorder }
-import ./relay { Relay }
 import ./report { Reuse }
-import ./rescue
 import ./selection { Table }
 import ./simulators { Simulator }
 import ./sources { Sources }
+import ./supervisor
 import ./sweep { Limits, Sweep, Work }
 
 // Runs `SIMULATOR WORD... BUFFER SEED` for each buffer size and seed, and recommends the smallest
@@ -51,9 +49,6 @@ const exit_halted: u8 = 2
 const exit_refused: u8 = 2
 const exit_output_lost: u8 = 3
 
-// How long the simulators have to die after a signal, before the sweep ends without its table.
-const stop_grace = 15s
-
 fn print_report(swept: Sweep, seeds: Count, reuse: Reuse?) -> u8 {
   spec table_text = report.tabulate(swept.outcomes)
   spec selected = selection.recommend(swept.outcomes, seeds)
@@ -85,56 +80,6 @@ fn open_record(options: Options) -> (Recorder, History?) {
   (keeper, earlier) =
     recorder.open(file.path(), files, options.ignore.map(ignored => ignored.path()))
   (keeper, earlier)
-}
-
-// Code that runs beside another thread can't change what it captures, so it collects the recorder.
-locked port Handover = Parcel { collect }
-
-type Parcel { keeper: Recorder? }
-
-fn Parcel.collect(edit self) -> Recorder { @keeper.take() else panic("there's one sweep") }
-
-// What `main` needs to know of a sweep. `sweep.run`'s claims don't reach it from another task.
-spec fn answers(swept: Sweep, work: Work) -> Bool {
-  sweep.keeps_reused(swept.outcomes, work.reused)
-    and if swept.halt is none {
-      every run: Run { swept.outcomes.has(run) == work.plan.has(run) }
-    }
-}
-
-fn run_sweep(
-  simulator: Simulator,
-  work: Work,
-  limits: Limits,
-  take keeper: Recorder,
-) -> (Sweep, SignalKind?) {
-  claim any sweep.run(_, given, _, _, _) returned swept {
-    identical(result.0, swept) and identical(given, work)
-  }
-
-  claim any run_relayed returned swept { identical(result.0, swept) and answers(swept, work) }
-
-  with Handover = Parcel { keeper } {
-    sockets.until_signal([:int, :term, :hup], stop_grace, () => {
-      sockets.receive_signals([:cont], resumes => rescue.during(() => {
-        run_relayed(simulator, work, limits, resumes)
-      }))
-    })
-  }
-}
-
-fn run_relayed(
-  simulator: Simulator,
-  work: Work,
-  limits: Limits,
-  resumes: sockets.SignalQueue,
-) -> Sweep {
-  claim answers(result, work)
-
-  var keeper = Handover.collect()
-  with Relay = relay.Pipes.new() {
-    relay.during(() => sweep.run(simulator, work, limits, resumes, edit keeper))
-  }
 }
 
 spec fn Options.asks_for(self, simulator: Simulator, runs: Plan, limits: Limits) -> Bool {
@@ -192,7 +137,7 @@ fn main() -> u8 {
   // The sweep's lines go to the record that was opened. A recorder can't be copied, and there's no
   // other that the sweep could be given.
   claim recorder.open never called or Recorder.off never called
-  claim before run_sweep(_, _, _, given) {
+  claim before supervisor.run_sweep(_, _, _, given) {
     every recorder.open returned opened { identical(given, opened.0) }
   }
 
@@ -244,7 +189,7 @@ fn main() -> u8 {
 
   reused = if earlier is some(kept) { kept.reusable(runs, limits.time_limit) } else { Table() }
   work = Work.new(runs, reused)
-  (swept, received) = run_sweep(simulator, work, limits, keeper)
+  (swept, received) = supervisor.run_sweep(simulator, work, limits, keeper)
 
   prove every run, entry in swept.outcomes {
     if entry is :lasted and work.reused.has(run) { is_on_record(run, :lasted, options.time_limit) }

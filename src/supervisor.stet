@@ -1,0 +1,64 @@
+// Runs a sweep with what it needs around it: the signals that halt or resume it, the thread that
+// rescues it, and the relay of its runs' standard error.
+import sockets
+import unix { SignalKind }
+import ./plan { Run }
+import ./recorder { Recorder }
+import ./relay { Relay }
+import ./rescue
+import ./simulators { Simulator }
+import ./sweep { Limits, Sweep, Work }
+
+// How long the simulators have to die after a signal, before the sweep ends without its table.
+const stop_grace = 15s
+
+// Code that runs beside another thread can't change what it captures, so it collects the recorder.
+locked port Handover = Parcel { collect }
+
+type Parcel { keeper: Recorder? }
+
+fn Parcel.collect(edit self) -> Recorder { @keeper.take() else panic("there's one sweep") }
+
+// What `main` needs to know of a sweep. `sweep.run`'s claims don't reach it from another task.
+spec fn answers(swept: Sweep, work: Work) -> Bool {
+  sweep.keeps_reused(swept.outcomes, work.reused)
+    and if swept.halt is none {
+      every run: Run { swept.outcomes.has(run) == work.plan.has(run) }
+    }
+}
+
+// Also returns the signal that the program should end by, if one came.
+pub fn run_sweep(
+  simulator: Simulator,
+  work: Work,
+  limits: Limits,
+  take keeper: Recorder,
+) -> (Sweep, SignalKind?) {
+  claim any sweep.run(_, given, _, _, _) returned swept {
+    identical(result.0, swept) and identical(given, work)
+  }
+
+  claim any run_relayed returned swept { identical(result.0, swept) and answers(swept, work) }
+
+  with Handover = Parcel { keeper } {
+    sockets.until_signal([:int, :term, :hup], stop_grace, () => {
+      sockets.receive_signals([:cont], resumes => rescue.during(() => {
+        run_relayed(simulator, work, limits, resumes)
+      }))
+    })
+  }
+}
+
+fn run_relayed(
+  simulator: Simulator,
+  work: Work,
+  limits: Limits,
+  resumes: sockets.SignalQueue,
+) -> Sweep {
+  claim answers(result, work)
+
+  var keeper = Handover.collect()
+  with Relay = relay.Pipes.new() {
+    relay.during(() => sweep.run(simulator, work, limits, resumes, edit keeper))
+  }
+}
