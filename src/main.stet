@@ -141,6 +141,9 @@ fn main() -> u8 {
     every recorder.open returned opened { identical(given, opened.0) }
   }
 
+  // Nothing else adds a line, whether before the sweep or after it.
+  claim never uses Recorder.add except [sweep.run]
+
   // A record that's refused starts nothing, and prints no report.
   claim if recorder.open failed _ {
     sweep.run never called and print_report never called and result == 2

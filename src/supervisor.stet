@@ -13,11 +13,22 @@ import ./sweep { Limits, Sweep, Work }
 const stop_grace = 15s
 
 // Code that runs beside another thread can't change what it captures, so it collects the recorder.
+// The prover can't follow it through the port, so each step claims to pass it on unchanged.
 locked port Handover = Parcel { collect }
 
 type Parcel { keeper: Recorder? }
 
-fn Parcel.collect(edit self) -> Recorder { @keeper.take() else panic("there's one sweep") }
+fn Parcel.new(take keeper: Recorder) -> Parcel {
+  claim result.keeper is some(packed) and identical(packed, old keeper)
+
+  Parcel { keeper }
+}
+
+fn Parcel.collect(edit self) -> Recorder {
+  claim old @keeper is some(packed) and identical(result, packed)
+
+  @keeper.take() else panic("there's one sweep")
+}
 
 // What `main` needs to know of a sweep. `sweep.run`'s claims don't reach it from another task.
 spec fn answers(swept: Sweep, work: Work) -> Bool {
@@ -40,7 +51,10 @@ pub fn run_sweep(
 
   claim any run_relayed returned swept { identical(result.0, swept) and answers(swept, work) }
 
-  with Handover = Parcel { keeper } {
+  claim Parcel.new called
+  claim before Parcel.new(packed) { identical(packed, old keeper) }
+
+  with Handover = Parcel.new(keeper) {
     sockets.until_signal([:int, :term, :hup], stop_grace, () => {
       sockets.receive_signals([:cont], resumes => rescue.during(() => {
         run_relayed(simulator, work, limits, resumes)
@@ -56,6 +70,9 @@ fn run_relayed(
   resumes: sockets.SignalQueue,
 ) -> Sweep {
   claim answers(result, work)
+  claim before sweep.run(_, _, _, _, given) {
+    any Handover.collect returned collected { identical(given, collected) }
+  }
 
   var keeper = Handover.collect()
   with Relay = relay.Pipes.new() {
