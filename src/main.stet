@@ -183,10 +183,6 @@ fn main() -> u8 {
   runs = Plan { from: options.from, to: options.to, step: options.step, seeds: options.seeds }
   limits = Limits { max_running: options.jobs, time_limit: options.time_limit }
   (keeper, earlier) = open_record(options) catch refusal {
-    if refusal is :invalid(:other_simulator) and not options.words.is_empty() {
-      return io.report(exit_refused, "sweep: {refusal}, or it was begun with other --arg words")
-    }
-
     return io.report(exit_refused, "sweep: {refusal}")
   }
 

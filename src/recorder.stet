@@ -18,6 +18,7 @@ pub type Refusal =
   | in_use
   | unusable(FsError)
   | invalid(Problem)
+  | other_simulator_or_words  // A fingerprint doesn't show which of them differs.
 
 // For a sweep with no record.
 pub fn Recorder.off() -> Recorder { Recorder { log: none, simulator: none } }
@@ -66,6 +67,7 @@ pub fn open(path: Path, files: Sources, ignored: [Path]) -> (Recorder, History) 
       } else {
         :unusable(error.reason)
       }
+      Problem(:other_simulator) if not files.words.is_empty() => Refusal.other_simulator_or_words
       Problem(problem) => Refusal.invalid(problem)
     }
   }
@@ -130,6 +132,7 @@ pub Refusal is Shown {
       :in_use => "the record is in use by another sweep"
       :unusable(cause) => "the record can't be read and written ({cause})"
       :invalid(problem) => "the record can't be used: {problem}"
+      :other_simulator_or_words => "the record can't be used: {Problem.other_simulator}, or it was begun with other --arg words"
     }
   }
 }
