@@ -10,7 +10,6 @@ import ./recorder { Recorder }
 import ./report { Reuse }
 import ./selection { Table }
 import ./simulators { Simulator }
-import ./sources { Sources }
 import ./supervisor
 import ./sweep { Limits, Sweep, Work }
 
@@ -73,12 +72,10 @@ fn print_report(swept: Sweep, seeds: Count, reuse: Reuse?) -> u8 {
   if recommended is none { exit_no_size } else { 0 }
 }
 
-fn open_record(options: Options) -> (Recorder, History?) {
+fn open_record(options: Options, simulator: Simulator) -> (Recorder, History?) {
   file = options.record else return (Recorder.off(), none)
-  depends_on = options.depends_on.map(source => source.path())
-  files = Sources { program: options.simulator.setting(), words: options.words, depends_on }
   (keeper, earlier) =
-    recorder.open(file.path(), files, options.ignore.map(ignored => ignored.path()))
+    recorder.open(file.path(), simulator, options.ignore.map(ignored => ignored.path()))
   (keeper, earlier)
 }
 
@@ -127,11 +124,9 @@ fn main() -> u8 {
       and every run, entry in work.reused { is_on_record(run, entry, limits.time_limit) }
   }
 
-  // The record has to belong to the simulator that's run, with the same words.
+  // The record has to belong to the simulator that's run.
   claim before sweep.run(simulator, _, _, _, _) {
-    every recorder.open(_, files, _) returned _ {
-      files.program == simulator.program and files.words == simulator.words
-    }
+    every recorder.open(_, owner, _) returned _ { identical(owner, simulator) }
   }
 
   // The sweep's lines go to the record that was opened. A recorder can't be copied, and there's no
@@ -179,10 +174,11 @@ fn main() -> u8 {
   }
 
   options = cli.read<Options>("sweep") catch e { return cli.report(e) }
-  simulator = Simulator { program: options.simulator.setting(), words: options.words }
+  depends_on = options.depends_on.map(source => source.path())
+  simulator = Simulator { program: options.simulator.setting(), words: options.words, depends_on }
   runs = Plan { from: options.from, to: options.to, step: options.step, seeds: options.seeds }
   limits = Limits { max_running: options.jobs, time_limit: options.time_limit }
-  (keeper, earlier) = open_record(options) catch refusal {
+  (keeper, earlier) = open_record(options, simulator) catch refusal {
     return io.report(exit_refused, "sweep: {refusal}")
   }
 

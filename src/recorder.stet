@@ -4,11 +4,12 @@ import system { FsError }
 import ./history { History }
 import ./plan { Run }
 import ./record { Line, Problem }
-import ./sources { Sources, Watch }
+import ./simulators { Simulator }
+import ./sources { Watch }
 
 pub unique type Recorder {
   log: io.Appender?,  // This keeps other sweeps out. It's none with no record.
-  simulator: Watch?,
+  watch: Watch?,
   pub readonly failure: FsError? = none,  // Why a write failed.
 }
 
@@ -21,16 +22,16 @@ pub type Refusal =
   | other_simulator_or_words  // A fingerprint doesn't show which of them differs.
 
 // For a sweep with no record.
-pub fn Recorder.off() -> Recorder { Recorder { log: none, simulator: none } }
+pub fn Recorder.off() -> Recorder { Recorder { log: none, watch: none } }
 
 // Also returns what the record already holds. Nothing is written until all of it has been checked.
-pub fn open(path: Path, files: Sources, ignored: [Path]) -> (Recorder, History) {
-  claim if succeeds { result.0.log is not none and result.0.simulator is not none }
+pub fn open(path: Path, simulator: Simulator, ignored: [Path]) -> (Recorder, History) {
+  claim if succeeds { result.0.log is not none and result.0.watch is not none }
 
   // No record is opened or made while a word names a file that isn't accounted for.
   claim before take_over(_, _) {
-    any Sources.unaccounted_word(checked, excused) returned none {
-      identical(checked, files) and identical(excused, ignored)
+    any sources.unaccounted_word(checked, excused) returned none {
+      identical(checked, simulator) and identical(excused, ignored)
     }
   }
 
@@ -38,7 +39,7 @@ pub fn open(path: Path, files: Sources, ignored: [Path]) -> (Recorder, History) 
   claim before record.parse(text, fingerprint) {
     (any io.File.read_all returned read { text == read })
       and any Watch.new(given) returned watch {
-        identical(given, files) and fingerprint == watch.fingerprint
+        identical(given, simulator) and fingerprint == watch.fingerprint
       }
   }
 
@@ -57,28 +58,32 @@ pub fn open(path: Path, files: Sources, ignored: [Path]) -> (Recorder, History) 
     any io.open_appender returned log { log.size == 0 }
   }
 
-  simulator = Watch.new(files) catch e { fail Refusal.unreadable_source(e) }
-  unaccounted = files.unaccounted_word(ignored) catch e { fail Refusal.unreadable_source(e) }
+  watch = Watch.new(simulator) catch e { fail Refusal.unreadable_source(e) }
+  unaccounted = sources.unaccounted_word(simulator, ignored) catch e {
+    fail Refusal.unreadable_source(e)
+  }
+
   if unaccounted is some(word) { fail Refusal.unaccounted_word(word) }
-  take_over(path, simulator) catch e {
+  take_over(path, watch) catch e {
     fail match e {
       io.Error(error) => if error.reason is :busy {
         Refusal.in_use
       } else {
         :unusable(error.reason)
       }
-      Problem(:other_simulator) if not files.words.is_empty() => Refusal.other_simulator_or_words
+      Problem(:other_simulator) if not simulator.words.is_empty() =>
+        Refusal.other_simulator_or_words
       Problem(problem) => Refusal.invalid(problem)
     }
   }
 }
 
-fn take_over(path: Path, take simulator: Watch) -> (Recorder, History) {
+fn take_over(path: Path, take watch: Watch) -> (Recorder, History) {
   existed = io.exists(path)
   var log = io.open_appender(path, wait: 0s)
   if log.size == 0 {
     // A header that was added in place could be cut off, and the file would then be refused.
-    io.save(path, record.header(simulator.fingerprint)) catch e {
+    io.save(path, record.header(watch.fingerprint)) catch e {
       if not existed { io.remove(path) }
       fail e
     }
@@ -86,18 +91,18 @@ fn take_over(path: Path, take simulator: Watch) -> (Recorder, History) {
     log = io.open_appender(path, wait: 0s)
   }
 
-  contents = record.parse(log.file.read_all(), simulator.fingerprint)
+  contents = record.parse(log.file.read_all(), watch.fingerprint)
   if contents.size < log.size { log.cut_to(contents.size) }
   if contents.lacks_line_end { log.add("\n") }
   log.sync()
-  (Recorder { log, simulator }, History.of(contents.lines))
+  (Recorder { log, watch }, History.of(contents.lines))
 }
 
 // Whether the simulator is no longer the one that the record belongs to.
 pub fn Recorder.simulator_has_changed(edit self) -> Bool {
   claim @failure == old @failure
 
-  if edit @simulator is some(watch) { watch.has_changed() } else { false }
+  if edit @watch is some(watch) { watch.has_changed() } else { false }
 }
 
 // The line survives a kill from now on. A failed write may have left part of a line, which would

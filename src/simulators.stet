@@ -10,8 +10,9 @@ import ./outcome { Outcome, Output, Timing, kept, was_aborted }
 import ./plan { Run }
 import ./prompts { Lookout }
 
-// What the user asked to run. Each run adds its own size and seed.
-pub data Simulator { program: Setting, words: List<Text> }
+// What the user asked to run, and the files that they said it reads. Each run adds its own size and
+// seed to the words.
+pub data Simulator { program: Setting, words: List<Text>, depends_on: List<Path> }
 
 pub type Simulators {
   pub readonly time_limit: Duration,

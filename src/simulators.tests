@@ -16,7 +16,8 @@ fn outcome_when_seen_after(pause: Duration) -> Outcome? {
     var book = Ledger.new(Plan { from: 1, to: 1, step: 1, seeds: 1 }, 1)
     var pool = Simulators.new(1m)
     ticket = book.issue() else panic("the plan has a run")
-    pool.launch(Simulator { program: "cell", words: [] }, ticket, resumes, write_end.id())
+    simulator = Simulator { program: "cell", words: [], depends_on: [] }
+    pool.launch(simulator, ticket, resumes, write_end.id())
     _ = tasks.sleep(pause)
     while not book.is_complete() {
       pool.wait()

@@ -1,4 +1,5 @@
-// Identifies a simulator by its words, and the contents of its file and those that it depends on.
+// Identifies a simulator by its words and the contents of its sources, which are its own file and
+// those that it depends on.
 import codec
 import exec
 import file_details
@@ -6,13 +7,12 @@ import io
 import settings
 import sha256 { Sha256 }
 import system { FileTime }
-
-pub data Sources { program: Setting, words: List<Text>, depends_on: List<Path> }
+import ./simulators { Simulator }
 
 // Notices a change to a simulator's contents, without reading them all every time.
 pub type Watch {
   pub readonly fingerprint: Text,
-  sources: Sources,
+  simulator: Simulator,
   stamps: List<Stamp>,
   is_spoiled: Bool = false,
 }
@@ -20,10 +20,10 @@ pub type Watch {
 // A file's contents can't change unless this does.
 data Stamp { device: Int, inode: Int, size: Int, modified: FileTime, changed: FileTime }
 
-pub fn Watch.new(take sources: Sources) -> Watch {
+pub fn Watch.new(take simulator: Simulator) -> Watch {
   // The stamps come first, so that they show a change that's made while the files are being read.
-  stamps = sources.stamps()
-  Watch { fingerprint: sources.fingerprint(), sources, stamps }
+  stamps = stamps_of(simulator)
+  Watch { fingerprint: fingerprint_of(simulator), simulator, stamps }
 }
 
 // Files that can't be read count as changed. Once it has seen a change, it always says so.
@@ -36,15 +36,15 @@ pub fn Watch.has_changed(edit self) -> Bool {
 }
 
 fn Watch.still_matches(edit self) -> Bool {
-  stamps = @sources.stamps()
+  stamps = stamps_of(@simulator)
   if stamps == @stamps { return true }
 
   @stamps = stamps
-  @sources.fingerprint() == @fingerprint
+  fingerprint_of(@simulator) == @fingerprint
 }
 
-fn Sources.stamps(self) -> List<Stamp> {
-  @paths().map(path => {
+fn stamps_of(simulator: Simulator) -> List<Stamp> {
+  paths_of(simulator).map(path => {
     file = file_details.metadata(path, follow: true) else fail io.error(path, :missing)
     Stamp {
       device: file.device,
@@ -57,9 +57,9 @@ fn Sources.stamps(self) -> List<Stamp> {
 }
 
 // Each file is hashed by itself first, so that it matters which file a byte is in.
-fn Sources.fingerprint(self) -> Text {
+fn fingerprint_of(simulator: Simulator) -> Text {
   var whole = Sha256.new()
-  for path in @paths() {
+  for path in paths_of(simulator) {
     var one = Sha256.new()
     file_details.open_regular_file(path).read_with(chunk => one.add(chunk))
     whole.add(one.digest())
@@ -67,7 +67,7 @@ fn Sources.fingerprint(self) -> Text {
 
   // With no words this adds nothing, so older records still match. The mark keeps a word from
   // standing in for a file that has the same contents.
-  for word in @words {
+  for word in simulator.words {
     whole.add("word")
     whole.add(sha256.sha256(system.raw_name_bytes(word)))
   }
@@ -77,9 +77,9 @@ fn Sources.fingerprint(self) -> Text {
 
 // The first word that names an ordinary file that's neither a source nor ignored. It may be a
 // script or a log, and only the user knows which.
-pub fn Sources.unaccounted_word(self, ignored: [Path]) -> Text? {
-  accounted = Set.of((@paths() + ignored).filter_map(path => file_at(path)))
-  for word in @words {
+pub fn unaccounted_word(simulator: Simulator, ignored: [Path]) -> Text? {
+  accounted = Set.of((paths_of(simulator) + ignored).filter_map(path => file_at(path)))
+  for word in simulator.words {
     if file_at(system.any_path(word)) is some(file) and not accounted.has(file) { return word }
   }
 
@@ -99,7 +99,9 @@ fn file_at(path: Path) -> (Int, Int)? {
   if found is some(file) and file.kind is :file { (file.device, file.inode) } else { none }
 }
 
-fn Sources.paths(self) -> List<Path> { [locate(@program)] + @depends_on }
+fn paths_of(simulator: Simulator) -> List<Path> {
+  [locate(simulator.program)] + simulator.depends_on
+}
 
 // The file that a run starts. `exec.which` alone would look in PATH's relative folders too, which a
 // start skips, and so could find another file.

@@ -4,36 +4,36 @@ import unix { FakeProcess }
 with Fs, Disk, FileInfo, FileControl = FakeDisk.new(), Env = FakeEnv.new()
 with Process = FakeProcess.new()
 
-fn fingerprint_of(cell: Str, model: Str, rates: Str, words: [Text] = []) -> Text {
+fn fingerprint_with(cell: Str, model: Str, rates: Str, words: [Text] = []) -> Text {
   for (name, text) in [("cell", cell), ("model", model), ("rates", rates)] {
     Fs.files[name] = copy text.bytes
   }
 
-  Sources { program: "./cell", words, depends_on: ["model", "rates"] }.fingerprint()
+  fingerprint_of(Simulator { program: "./cell", words, depends_on: ["model", "rates"] })
 }
 
 test "the contents of each file count, and so do their order and where they end" {
   (cell, model, rates) = each(("A", "b", "c"), ("a", "b", "C"), ("a", "c", "b"), ("a", "bc", ""))
-  expect fingerprint_of(cell, model, rates) != fingerprint_of("a", "b", "c")
+  expect fingerprint_with(cell, model, rates) != fingerprint_with("a", "b", "c")
 }
 
 test "names don't count" {
-  before = fingerprint_of("a", "b", "c")
+  before = fingerprint_with("a", "b", "c")
   io.rename("cell", "simulator")
   io.rename("rates", "speeds")
-  renamed = Sources { program: "./simulator", words: [], depends_on: ["model", "speeds"] }
-  expect renamed.fingerprint() == before
+  renamed = Simulator { program: "./simulator", words: [], depends_on: ["model", "speeds"] }
+  expect fingerprint_of(renamed) == before
 }
 
 // If this changed, every record that anyone has kept would be refused.
 test "a fingerprint is the SHA-256 of the files' own" {
-  expect fingerprint_of("a", "b", "c")
+  expect fingerprint_with("a", "b", "c")
     == "3a050f1d08fb8581d3d72ae727651e981043de0d6ca8e744328758f716602beb"
 }
 
 // So would every record that was kept with words.
 test "each word adds a mark and its own SHA-256" {
-  expect fingerprint_of("a", "b", "c", ["--hours", "10"])
+  expect fingerprint_with("a", "b", "c", ["--hours", "10"])
     == "4f2dd97185f1e5b58619023837e6ec4a349628f430b1d17db4d8d49728995e9d"
 }
 
@@ -51,12 +51,12 @@ test "the words count, and so do their order, their number and where they end" {
     ["ab"],
     ["a b"],
   ]
-  expect Set.of(lists.map(words => fingerprint_of("a", "b", "c", words))).size == lists.size
+  expect Set.of(lists.map(words => fingerprint_with("a", "b", "c", words))).size == lists.size
 }
 
 test "a word can't stand in for a file" {
-  with_file = fingerprint_of("a", "b", "c")
-  with_word = Sources { program: "./cell", words: ["c"], depends_on: ["model"] }.fingerprint()
+  with_file = fingerprint_with("a", "b", "c")
+  with_word = fingerprint_of(Simulator { program: "./cell", words: ["c"], depends_on: ["model"] })
   expect with_word != with_file
 }
 
