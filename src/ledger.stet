@@ -1,9 +1,9 @@
-// Hands out a ticket for each run, a few at a time, and records what came of it.
+// Hands out a ticket for each run, a few at a time, and enters what came of it in the table.
 import ./outcome { Outcome }
 import ./plan { Count, Plan, Run }
 import ./selection { Table }
 
-// Permission to launch one run. The only way to be rid of it is `Ledger.record`.
+// Permission to launch one run. The only way to be rid of it is `Ledger.enter`.
 pub unique type Ticket { pub readonly run: Run } must finish
 
 pub type Ledger {
@@ -66,7 +66,7 @@ pub fn Ledger.issue(edit self) -> Ticket? {
   Ticket { run }
 }
 
-pub fn Ledger.record(edit self, take ticket: Ticket, outcome: Outcome) {
+pub fn Ledger.enter(edit self, take ticket: Ticket, outcome: Outcome) {
   require @running.has(ticket.run)
   proved require @running.has(ticket.run)
 

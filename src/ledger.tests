@@ -12,7 +12,7 @@ test "runs may end in any order" (sizes: Small, seeds: Small, jobs: Small, picks
     outcome: Outcome = :crashed(:exit_code(expected.size))
     expect not expected.has(ticket.run)
     expected[ticket.run] = outcome
-    ledger.record(ticket, outcome)
+    ledger.enter(ticket, outcome)
   }
 
   for _ in take tickets { panic("a complete ledger has no tickets out") }
@@ -30,7 +30,7 @@ test "reused runs get no ticket, and the rest get theirs in order" (is_reused: [
   var ledger = Ledger.new(Plan { from: 0, to: 2, step: 1, seeds: 2 }, 1, reused)
   while ledger.issue() is some(ticket) {
     launched.push(ticket.run)
-    ledger.record(ticket, :lasted)
+    ledger.enter(ticket, :lasted)
   }
 
   expect ledger.is_complete() and launched == runs.filter(run => not reused.has(run))

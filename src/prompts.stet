@@ -16,7 +16,7 @@ pub type Lookout {
 }
 
 type Watched {
-  simulator: Int,
+  pid: Int,  // The process that the run started.
   next_look: MonotonicTime,
   last_look: MonotonicTime,
   was_unexplained: Bool = false,
@@ -29,12 +29,11 @@ pub fn Lookout.new() -> Lookout {
   Lookout { terminal: if terminal == 0 { none } else { terminal } }
 }
 
-// `simulator` is the ID of the process that the run started.
-pub fn Lookout.watch(edit self, run: Run, simulator: Int, deadline: MonotonicTime) {
+pub fn Lookout.watch(edit self, run: Run, pid: Int, deadline: MonotonicTime) {
   if @terminal is none { return }
   last_look = deadline - last_look_lead
   next_look = min(Clock.monotonic() + min_interval, last_look)
-  @watched[run] = Watched { simulator, next_look, last_look }
+  @watched[run] = Watched { pid, next_look, last_look }
 }
 
 pub fn Lookout.forget(edit self, run: Run) { _ = @watched.swap_remove(run) }
@@ -53,7 +52,7 @@ pub fn Lookout.finds_prompt(edit self) -> Bool {
   for _, edit watched in @watched {
     if now < watched.next_look { continue }
     began = Clock.monotonic()
-    stop = find_stop(watched.simulator, terminal)
+    stop = find_stop(watched.pid, terminal)
 
     // Any stop has no reason for a moment, as it begins and as it ends.
     if stop == :by_terminal or (stop == :unexplained and watched.was_unexplained) { return true }
@@ -70,14 +69,14 @@ pub fn Lookout.finds_prompt(edit self) -> Bool {
 
 // The simulator's parent is Stet's watcher of the run, which adopts what the run leaves. It doesn't
 // reap the simulator until all of that is gone.
-fn find_stop(simulator: Int, terminal: Int) -> Stop? {
-  watcher = (try processes.status(simulator)).parent
+fn find_stop(simulator_pid: Int, terminal: Int) -> Stop? {
+  watcher = (try processes.status(simulator_pid)).parent
   if processes.status(watcher)?.parent != Process.pid() { return none }
 
   var found: Stop? = none
   for pid in processes.descendants(watcher) {
     status = processes.status(pid) else continue
-    if pid == simulator or not status.is_stopped or status.terminal != terminal { continue }
+    if pid == simulator_pid or not status.is_stopped or status.terminal != terminal { continue }
     if SignalKind.of_number(status.stop_signal) is some(:ttin | :ttou) { return :by_terminal }
     if status.stop_signal == 0 { found = :unexplained }
   }

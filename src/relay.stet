@@ -39,10 +39,10 @@ pub fn new_pipe() -> (Conn, Conn) {
   }
 }
 
-// Reads the pipes that `work` adds, and then waits to pass on all that was kept. If the task is
+// Reads the pipes that `body` adds, and then waits to pass on all that was kept. If the task is
 // canceled, it only waits for a moment.
-pub fn during<R: Owned>(work: fn() -> R) -> R {
-  answer = tasks.cancel_when(work, keep_reading)
+pub fn during<R: Owned>(body: fn() -> R) -> R {
+  answer = tasks.cancel_when(body, keep_reading)
   var (kept, sink) = Relay.finish()
   if sink is some(stream) and not flush(edit kept, stream) { flush_briefly(kept, stream) }
   answer

@@ -21,7 +21,7 @@ fn outcome_when_seen_after(pause: Duration) -> Outcome? {
     _ = tasks.sleep(pause)
     while not book.is_complete() {
       pool.wait()
-      if pool.next_ended(resumes) is some(ended) { book.record(take ended.ticket, ended.outcome) }
+      if pool.next_ended(resumes) is some(ended) { book.enter(take ended.ticket, ended.outcome) }
     }
 
     for _ in take pool.stop() { panic("the run has ended") }

@@ -92,11 +92,11 @@ spec fn holds_launched_runs(book: Ledger, reused: Table) -> Bool {
 
 // The ledger and the pool agree with each other, and with what the processes have done so far.
 spec fn are_in_step(book: Ledger, pool: Simulators, reused: Table, limit: Duration) -> Bool {
-  recorded = book.outcomes.size - reused.size
-  exec.start.calls.size == recorded + book.running.size
-    and Ledger.record.calls.size == recorded
-    and Recorder.add.calls.size == recorded
-    and simulators.exit_count() == recorded
+  entered = book.outcomes.size - reused.size
+  exec.start.calls.size == entered + book.running.size
+    and Ledger.enter.calls.size == entered
+    and Recorder.add.calls.size == entered
+    and simulators.exit_count() == entered
     and pool.ticket_count() == book.running.size
     and pool.time_limit == limit
     and (pool.suspensions > 0) == (simulators.was_resumed returned true)
@@ -106,7 +106,7 @@ spec fn are_in_step(book: Ledger, pool: Simulators, reused: Table, limit: Durati
     }
 }
 
-// If the task is canceled, this kills the runs that are going, and records them as aborted.
+// If the task is canceled, this kills the runs that are going, and enters them as aborted.
 // `resumes` is a queue of SIGCONT. Call this inside `relay.during`.
 pub fn run(
   simulator: Simulator,
@@ -115,9 +115,9 @@ pub fn run(
   resumes: SignalQueue,
   edit recorder: Recorder,
 ) -> Sweep {
-  // The processes that have been started and not yet recorded never number more than the limit.
+  // The processes that have been started and not yet entered never number more than the limit.
   claim before exec.start(_, _) {
-    exec.start.calls.size - Ledger.record.calls.size < limits.max_running
+    exec.start.calls.size - Ledger.enter.calls.size < limits.max_running
   }
 
   // Nor do those that haven't yet been reported as ended. Each is a tree, and a tree only ends
@@ -144,8 +144,8 @@ pub fn run(
       and identical(command, simulators.command_for(simulator, each_run))
   }
 
-  // No run is recorded until it has ended, or all the processes have been stopped.
-  claim before Ledger.record(_, ticket, _) {
+  // No run is entered until it has ended, or all the processes have been stopped.
+  claim before Ledger.enter(_, ticket, _) {
     simulators.has_ended(ticket.run) or Children<Run>.stop_all returned _
   }
 
@@ -210,7 +210,7 @@ pub fn run(
   // Each launched run gives the recorder one line, which agrees with its entry. A kill can't lose a
   // run that's in the table, since the line comes first.
   claim Recorder.add.calls.size == exec.start.calls.size
-  claim before Ledger.record(_, ticket, entry) {
+  claim before Ledger.enter(_, ticket, entry) {
     last Recorder.add(_, line) returned _
       and line.run == ticket.run
       and line.outcome == column_of(entry)
@@ -280,7 +280,7 @@ pub fn run(
       (entry, reason) = settle(ended, edit recorder)
       if halt is none { halt = reason }
       recorder.add(Line.of(ended.ticket.run, entry, ended.timing.elapsed))
-      book.record(take ended.ticket, entry)
+      book.enter(take ended.ticket, entry)
     }
 
     // This waits for the disk, so it comes after all the runs that have ended have been timed.
@@ -354,7 +354,7 @@ fn abort_running(edit book: Ledger, edit recorder: Recorder, take pool: Simulato
     }
 
     recorder.add(Line.of(stopped.ticket.run, :aborted, stopped.elapsed))
-    book.record(take stopped.ticket, :aborted)
+    book.enter(take stopped.ticket, :aborted)
   }
 }
 
