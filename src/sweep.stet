@@ -1,6 +1,7 @@
 // Runs a plan's simulations, a few at a time.
 import children { Children }
 import exec { Exec }
+import net { Conn }
 import sockets { SignalQueue }
 import system
 import tasks
@@ -43,8 +44,8 @@ pub type Halt =
 
 pub data Sweep { outcomes: Table, halt: Halt? }
 
-// What the sweep does next.
-type Step = launch | wait | halt(Halt)
+// What the sweep does next. A launch has the pipe for its run's standard error.
+type Step = launch(read_end: Conn, write_end: Conn) | wait | halt(Halt)
 
 // How long strays may hold every slot before the sweep halts. A large process takes a while to die.
 const stray_patience = 10s
@@ -65,8 +66,11 @@ spec fn none_aborted(outcomes: Table) -> Bool {
   every _, entry in outcomes { entry is not :aborted }
 }
 
-spec fn is_blocked_by_strays(max_running: Count) -> Bool {
-  Strays.count failed _ or any Strays.count returned stray_count { stray_count >= max_running }
+spec fn is_blocked(max_running: Count) -> Bool {
+  Simulators.has_prompt returned true
+    or relay.new_pipe failed _
+    or Strays.count failed _
+    or any Strays.count returned stray_count { stray_count >= max_running }
 }
 
 spec fn has_cause_to_halt(limits: Limits) -> Bool {
@@ -74,10 +78,8 @@ spec fn has_cause_to_halt(limits: Limits) -> Bool {
     or simulators.any_was_aborted()
     or simulators.was_resumed returned true
     or Recorder.simulator_has_changed returned true
-    or Simulators.has_prompt returned true
-    or relay.new_pipe failed _
     or Strays.watch failed _
-    or is_blocked_by_strays(limits.max_running)
+    or is_blocked(limits.max_running)
 }
 
 spec fn holds_launched_runs(book: Ledger, reused: Table) -> Bool {
@@ -247,14 +249,8 @@ pub fn run(
     invariant are_judged(book.outcomes, work.reused, limits.time_limit)
     invariant if halt is none { none_aborted(book.outcomes) } else { has_cause_to_halt(limits) }
 
-    step: Step = if pool.has_prompt() { :halt(:needs_terminal) } else { next_step(book, strays) }
-    match step {
-      :launch => {
-        (read_end, write_end) = relay.new_pipe() catch cause {
-          halt = :cannot_start(cause)
-          break
-        }
-
+    match next_step(book, edit pool, strays) {
+      :launch(read_end, write_end) => {
         ticket = book.issue() else panic("a run is waiting, and a slot is free")
         Relay.add(ticket.run, read_end)
         pool.launch(simulator, ticket, resumes, write_end.id())
@@ -294,13 +290,14 @@ pub fn run(
   Sweep { outcomes: book.outcomes, halt }
 }
 
-// Each stray takes up a slot, since it may be a simulation.
-fn next_step(book: Ledger, strays: Strays) -> Step {
-  claim if result is :launch {
+fn next_step(book: Ledger, edit pool: Simulators, strays: Strays) -> Step {
+  claim if result is :launch(_, _) {
     last Strays.count returned stray_count and book.running.size + stray_count < book.max_running
   }
 
-  claim if result is :halt(_) { is_blocked_by_strays(book.max_running) }
+  claim if result is :halt(_) { is_blocked(book.max_running) }
+
+  if pool.has_prompt() { return :halt(:needs_terminal) }
 
   free_slots = book.max_running - book.running.size
   if book.next is none or free_slots == 0 { return :wait }
@@ -314,7 +311,13 @@ fn next_step(book: Ledger, strays: Strays) -> Step {
     return :halt(:cannot_start(cause))
   }
 
-  if stray_count < free_slots { :launch } else if is_idle { :halt(:no_free_slot) } else { :wait }
+  // Each stray takes up a slot, since it may be a simulation.
+  if stray_count >= free_slots {
+    return if is_idle { :halt(:no_free_slot) } else { :wait }
+  }
+
+  (read_end, write_end) = relay.new_pipe() catch cause { return :halt(:cannot_start(cause)) }
+  :launch(read_end, write_end)
 }
 
 // A run's entry, and the reason to halt if that's aborted.
