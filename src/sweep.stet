@@ -108,6 +108,21 @@ spec fn are_in_step(book: Ledger, pool: Simulators, reused: Table, limit: Durati
     }
 }
 
+// What holds between a sweep's steps, and between the entries that follow each.
+spec fn is_consistent(
+  book: Ledger,
+  pool: Simulators,
+  halt: Halt?,
+  reused: Table,
+  limits: Limits,
+) -> Bool {
+  are_in_step(book, pool, reused, limits.time_limit)
+    and holds_launched_runs(book, reused)
+    and keeps_reused(book.outcomes, reused)
+    and are_judged(book.outcomes, reused, limits.time_limit)
+    and if halt is none { none_aborted(book.outcomes) } else { has_cause_to_halt(limits) }
+}
+
 // If the task is canceled, this kills the runs that are going, and enters them as aborted.
 // `resumes` is a queue of SIGCONT. Call this inside `relay.during`.
 pub fn run(
@@ -243,11 +258,7 @@ pub fn run(
   var pool = Simulators.new(limits.time_limit)
   var halt: Halt? = none
   while halt is none and recorder.failure is none and not book.is_complete() {
-    invariant are_in_step(book, pool, work.reused, limits.time_limit)
-    invariant holds_launched_runs(book, work.reused)
-    invariant keeps_reused(book.outcomes, work.reused)
-    invariant are_judged(book.outcomes, work.reused, limits.time_limit)
-    invariant if halt is none { none_aborted(book.outcomes) } else { has_cause_to_halt(limits) }
+    invariant is_consistent(book, pool, halt, work.reused, limits)
 
     match next_step(book, edit pool, strays) {
       :launch(read_end, write_end) => {
@@ -263,11 +274,7 @@ pub fn run(
     }
 
     while pool.next_ended(resumes) is some(ended) {
-      invariant are_in_step(book, pool, work.reused, limits.time_limit)
-      invariant holds_launched_runs(book, work.reused)
-      invariant keeps_reused(book.outcomes, work.reused)
-      invariant are_judged(book.outcomes, work.reused, limits.time_limit)
-      invariant if halt is none { none_aborted(book.outcomes) } else { has_cause_to_halt(limits) }
+      invariant is_consistent(book, pool, halt, work.reused, limits)
 
       spec ended_run = ended.ticket.run
       prove is_judgment(ended.outcome, ended_run, kept(printed_by(ended_run)), limits.time_limit)
