@@ -33,6 +33,8 @@ type Running {
 pub data Ended { ticket: Ticket, outcome: Outcome, status: exec.ExitStatus, timing: Timing }
 pub data Stopped { ticket: Ticket, elapsed: Duration }
 
+pub spec fn Ended.had_cause_to_abort(self) -> Bool { was_aborted(@status) or @timing.was_suspended }
+
 pub fn Simulators.new(time_limit: Duration) -> Simulators {
   // A simulator isn't sent any input, so there's no need for room to queue it.
   Simulators { time_limit, processes: Children<Run>.new(0), running: Map(), lookout: Lookout.new() }
@@ -187,7 +189,7 @@ pub fn Simulators.next_ended(edit self, resumes: SignalQueue) -> Ended? {
 
   // No other run is aborted unless the sweep was suspended.
   claim if result is some(ended) and ended.outcome is :aborted {
-    was_aborted(ended.status) or @suspensions > 0
+    ended.had_cause_to_abort() and (was_aborted(ended.status) or @suspensions > 0)
   }
 
   claim (@suspensions > 0) == (old @suspensions > 0 or was_resumed returned true)

@@ -6,7 +6,7 @@ import sockets { SignalQueue }
 import system
 import tasks
 import ./ledger { Ledger }
-import ./outcome { Outcome, column_of, kept, says }
+import ./outcome { Outcome, column_of, kept, says, was_aborted }
 import ./plan { Count, Plan, Run }
 import ./record { Line }
 import ./recorder { Recorder }
@@ -329,6 +329,7 @@ fn next_step(book: Ledger, edit pool: Simulators, strays: Strays) -> Step {
 
 // A run's entry, and the reason to halt if that's aborted.
 fn settle(ended: Ended, edit recorder: Recorder) -> (Outcome, Halt?) {
+  proved require if ended.outcome is :aborted { ended.had_cause_to_abort() }
   claim (result.0 is :aborted) == (result.1 is not none)
   claim result.0 == ended.outcome
     or (result.0 is :aborted and Recorder.simulator_has_changed returned true)
@@ -371,14 +372,19 @@ fn abort_running(edit book: Ledger, edit recorder: Recorder, take pool: Simulato
 // A claim can name this, though it can't name `tasks.is_canceled`.
 fn is_interrupted() -> Bool { tasks.is_canceled() }
 
-// An aborted run says nothing about the buffer size. Carrying on would rule out good sizes.
+// Why a run was aborted. Such a run says nothing about the buffer size, so carrying on would rule
+// out good sizes.
 fn halt_for(status: exec.ExitStatus, was_suspended: Bool) -> Halt {
+  proved require was_aborted(status) or was_suspended
+  claim if result is :suspended { was_suspended }
+
   match status {
     :not_runnable => :not_runnable
     :failed(:busy) if was_suspended => :suspended  // Stet gives up on a start after 30 seconds.
     :failed(cause) => :cannot_start(cause)
     :canceled => :interrupted
     :needs_terminal => :needs_terminal
+    // A run that ends in one of these ways is only aborted if it failed during a suspension.
     :exited(_) | :killed(_) | :timed_out | :too_large => :suspended
   }
 }
