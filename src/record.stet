@@ -80,8 +80,10 @@ fn parse_line(line: [u8]) -> Line? {
   }
 }
 
-// Whether this could be the start of a run's line. Anything else may be the user's, so it mustn't
-// be dropped. A power cut can cut a line off with zeros, even if a later one reached the disk.
+// Whether each field, taken by itself, could be the start of that field in a run's line. That
+// covers every line that was cut off, and a few that weren't, such as `40,13,,` and `1,2,las,5`.
+// Anything else may be the user's, so it mustn't be dropped. A power cut can cut a line off with
+// zeros, even if a later one reached the disk.
 fn is_cut_off(line: [u8]) -> Bool {
   written = without_cr(line.cut(0).0)
   for at, field in written.split(',') {

@@ -59,6 +59,11 @@ test "the first bad line is named" {
   expect read("{opening}1,1,lasted,5\n{bad}\nworse\n") fails Problem.bad_line(4)
 }
 
+test "a last line is dropped if each of its fields could start a run's" {
+  tail = each(",,,", "40,13,,", "40,0,lasted,5", "1,2,las,5")
+  expect read(opening + tail) == Contents { lines: [], size: opening.size }
+}
+
 test "a last line that can't have been a run's isn't dropped" {
   tail = each("call the supplier", "1,1,fine", "1,1,lasted,5,6")
   expect read(opening + tail) fails Problem.bad_line(3)

@@ -17,7 +17,8 @@ pub type Watch {
   is_spoiled: Bool = false,
 }
 
-// A file's contents can't change unless this does.
+// A write to a file changes this, unless it's made through a memory map that's already open. Such a
+// change may go unnoticed.
 data Stamp { device: Int, inode: Int, size: Int, modified: FileTime, changed: FileTime }
 
 pub fn Watch.new(take simulator: Simulator) -> Watch {
