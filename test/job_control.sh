@@ -2,8 +2,9 @@
 # Suspends the real sweep thousands of times, in each way, while it starts quick runs. About one
 # SIGSTOP to its job in 300 lands just as a run is leaving the job's process group.
 set -eu
+. "$(dirname "$0")/common.sh"
 
-command -v python3 > /dev/null || { echo "python3 isn't installed" > "$SKIP_FILE"; exit 0; }
+need_python
 
 python3 - <<'END'
 import os, random, subprocess, sys, time

@@ -1,22 +1,7 @@
 #!/bin/sh
-# Points the built sweep, $PROGRAM, at real processes that misbehave. It runs in an empty folder.
+# Points the built sweep at real processes that misbehave.
 set -eu
-
-# Runs a command, saves what it prints in the files out and err, and checks its exit code.
-expect_exit() {
-  expected_code=$1
-  shift
-  code=0
-  "$@" > out 2> err || code=$?
-  if [ "$code" != "$expected_code" ]; then
-    echo "$*: expected exit code $expected_code, but got $code: $(cat out err)"
-    exit 1
-  fi
-}
-
-expect_text() {
-  grep -qF -- "$2" "$1" || { echo "expected '$2' in $1, but got: $(cat "$1")"; exit 1; }
-}
+. "$(dirname "$0")/common.sh"
 
 expect_gone() {
   if kill -0 "$(cat "$1")" 2> /dev/null; then

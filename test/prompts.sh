@@ -2,8 +2,9 @@
 # Has a run use the terminal in each way, from each place among its processes. That always halts the
 # sweep, and a process that's stopped for another reason never does.
 set -eu
+. "$(dirname "$0")/common.sh"
 
-command -v python3 > /dev/null || { echo "python3 isn't installed" > "$SKIP_FILE"; exit 0; }
+need_python
 
 cat > reads <<'END'
 read -r password < /dev/tty
@@ -30,18 +31,19 @@ threading.Thread(target=run).start()
 END
 cp "$(command -v sh)" 'odd) S 1 (name'
 
-# Sweeps one run of the shell line $1 on a new terminal, with the time limit $2.
-sweep() {
-  RUN="$1; echo lasted" python3 -c 'import pty, sys; pty.spawn(["sh", "-c", sys.argv[1]])' '
-    stty tostop
-    "$PROGRAM" sh --arg=-c --arg "$RUN" --from 1 --to 1 --seeds 1 --time-limit '"$2"'
-    echo "exit code $?"' < /dev/null > screen
-}
+one_run="--from 1 --to 1 --seeds 1"
 
+# These take the shell line that the run begins with.
 expect_halt() {
-  sweep "$1" 20s
+  on_terminal tostop "$PROGRAM" sh --arg=-c --arg "$1; echo lasted" $one_run --time-limit 20s
   grep -q "seed 1: aborted" screen && grep -q "stopped for using the terminal" screen &&
     grep -q "exit code 2" screen || { echo "$1"; cat screen; exit 1; }
+}
+
+expect_timeout() {
+  on_terminal tostop "$PROGRAM" sh --arg=-c --arg "$1; echo lasted" $one_run --time-limit 1s
+  grep -q "seed 1: timed out" screen && grep -q "exit code 1" screen ||
+    { echo "$1"; cat screen; exit 1; }
 }
 
 for use in reads hides_input writes; do
@@ -60,12 +62,6 @@ for use in reads hides_input writes; do
   # Its own limit comes first, and would look like a crash.
   expect_halt "exec timeout 5 sh $use"
 done
-
-expect_timeout() {
-  sweep "$1" 1s
-  grep -q "seed 1: timed out" screen && grep -q "exit code 1" screen ||
-    { echo "$1"; cat screen; exit 1; }
-}
 
 expect_timeout "sleep 60"
 expect_timeout "exec sh is_paused"

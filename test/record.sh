@@ -1,17 +1,7 @@
 #!/bin/sh
 # Runs a series of real sweeps on one record. The simulator is sh, so each size is a script.
 set -eu
-
-# Takes the exit code and the options, and the expected report on standard input.
-expect_sweep() {
-  expected_code=$1
-  shift
-  cat > expected
-  code=0
-  "$PROGRAM" sh "$@" > out 2> err || code=$?
-  [ "$code" = "$expected_code" ] || { echo "$*: exit code $code: $(cat out err)"; exit 1; }
-  diff expected out
-}
+. "$(dirname "$0")/common.sh"
 
 recorded="--record runs.csv --depends-on rates.txt"
 
@@ -20,7 +10,7 @@ echo 'cycle 60' > rates.txt
 echo 'echo starved' > 1
 echo 'if [ $1 = 2 ]; then exit 3; fi; echo lasted' > 2
 echo 'echo lasted' > 3
-expect_sweep 0 --from 1 --to 3 --seeds 2 --time-limit 5s $recorded <<'END'
+expect_sweep 0 sh --from 1 --to 3 --seeds 2 --time-limit 5s $recorded <<'END'
 buffer  lasted  starved  crashed  timed out  unreadable  aborted  first failure
      1       0        2        0          0           0        0  seed 1: starved
      2       1        0        1          0           0        0  seed 2: exited with code 3
@@ -34,7 +24,7 @@ END
 echo 'if [ $1 -le 2 ]; then exit 9; fi; echo starved' > 1
 echo 'if [ $1 = 1 ]; then exit 9; fi; echo lasted' > 2
 echo 'if [ $1 -le 2 ]; then exit 9; fi; echo starved' > 3
-expect_sweep 0 --from 1 --to 3 --seeds 3 --time-limit 5s $recorded <<'END'
+expect_sweep 0 sh --from 1 --to 3 --seeds 3 --time-limit 5s $recorded <<'END'
 buffer  lasted  starved  crashed  timed out  unreadable  aborted  first failure
      1       0        3        0          0           0        0  seed 1: starved
      2       3        0        0          0           0        0
@@ -48,7 +38,7 @@ END
 # The record knows of a seed that this sweep leaves out.
 echo 'exit 9' > 3
 echo 'sleep 1.2; echo lasted' > 4
-expect_sweep 0 --from 3 --to 4 --seeds 2 --time-limit 5s $recorded <<'END'
+expect_sweep 0 sh --from 3 --to 4 --seeds 2 --time-limit 5s $recorded <<'END'
 buffer  lasted  starved  crashed  timed out  unreadable  aborted  first failure
      3       2        0        0          0           0        0
      4       2        0        0          0           0        0
@@ -59,7 +49,7 @@ Recommended buffer size: 3
 END
 
 # Size 4 took longer than this sweep allows.
-expect_sweep 1 --from 4 --to 4 --seeds 2 --time-limit 500ms $recorded <<'END'
+expect_sweep 1 sh --from 4 --to 4 --seeds 2 --time-limit 500ms $recorded <<'END'
 buffer  lasted  starved  crashed  timed out  unreadable  aborted  first failure
      4       0        0        0          2           0        0  seed 1: timed out
 
@@ -69,7 +59,7 @@ END
 
 # With no record, nothing is said of reuse. This run leaves a line that was cut off.
 echo 'printf 4,1,lasted,1 >> runs.csv; echo lasted' > 5
-expect_sweep 0 --from 5 --to 5 --seeds 1 --time-limit 5s <<'END'
+expect_sweep 0 sh --from 5 --to 5 --seeds 1 --time-limit 5s <<'END'
 buffer  lasted  starved  crashed  timed out  unreadable  aborted  first failure
      5       1        0        0          0           0        0
 
@@ -78,7 +68,7 @@ END
 
 # That line isn't reused.
 echo 'echo starved' > 4
-expect_sweep 1 --from 4 --to 4 --seeds 2 --time-limit 5s $recorded <<'END'
+expect_sweep 1 sh --from 4 --to 4 --seeds 2 --time-limit 5s $recorded <<'END'
 buffer  lasted  starved  crashed  timed out  unreadable  aborted  first failure
      4       0        2        0          0           0        0  seed 1: starved
 
@@ -88,12 +78,12 @@ END
 
 # The simulator depends on something else now.
 echo 'cycle 55' > rates.txt
-expect_sweep 2 --from 1 --to 3 --seeds 3 --time-limit 5s $recorded < /dev/null
+expect_sweep 2 sh --from 1 --to 3 --seeds 3 --time-limit 5s $recorded < /dev/null
 grep -q changed err
 
 # This isn't a record.
 echo 'echo lasted' > 1
 printf 'call the supplier' > notes.txt
-expect_sweep 2 --from 1 --to 1 --seeds 1 --time-limit 5s --record notes.txt < /dev/null
+expect_sweep 2 sh --from 1 --to 1 --seeds 1 --time-limit 5s --record notes.txt < /dev/null
 grep -q 'line 1' err
 [ "$(cat notes.txt)" = "call the supplier" ]

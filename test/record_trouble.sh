@@ -1,19 +1,7 @@
 #!/bin/sh
 # Kills a real sweep, shares its record, fills its disk and changes its simulator.
 set -eu
-
-# Runs a command, saves what it prints in the files out and err, and checks its exit code.
-expect_exit() {
-  expected_code=$1
-  shift
-  code=0
-  "$@" > out 2> err || code=$?
-  [ "$code" = "$expected_code" ] || { echo "$*: exit code $code: $(cat out err)"; exit 1; }
-}
-
-expect_text() {
-  grep -qF -- "$2" "$1" || { echo "expected '$2' in $1, but got: $(cat "$1")"; exit 1; }
-}
+. "$(dirname "$0")/common.sh"
 
 cat > cell <<'END'
 #!/bin/sh

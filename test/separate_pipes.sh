@@ -2,6 +2,7 @@
 # Checks that what a run does to its standard error is no other run's concern. The simulator is sh,
 # so each size is a script.
 set -eu
+. "$(dirname "$0")/common.sh"
 
 # Size 1 makes its own non-blocking, and size 2 then writes more than a pipe holds.
 cat > 1 <<'END'
@@ -40,7 +41,7 @@ echo 'for n in $(seq 3000); do printf "%s %s %0999d\n" $1 $n 0; done >&2; echo l
 awk '$2 != ++count[$1] || length($3) != 999 { exit 1 } END { if (NR != 24000) exit 1 }' err
 
 # So do runs that enlarge their pipes, and end with much still in them.
-command -v python3 > /dev/null || { echo "python3 isn't installed" > "$SKIP_FILE"; exit 0; }
+need_python
 cat > roomy.py <<'END'
 import fcntl, os, sys
 

@@ -2,14 +2,7 @@
 # Gives the real sweep a standard error that's in trouble. The simulator is sh, so each size is a
 # script.
 set -eu
-
-# Sweeps with these options, and saves the report and the exit code in out. What the sweep writes to
-# standard error comes out of this function's standard output.
-sweep() {
-  code=0
-  "$PROGRAM" sh "$@" 2>&1 > out || code=$?
-  echo "exit code $code" >> out
-}
+. "$(dirname "$0")/common.sh"
 
 # Checks that every run lasted, so that the first size was recommended.
 expect_all_to_last() {
@@ -21,14 +14,14 @@ each_size_runs() { for size in 1 2 3; do printf '%s\n' "$1" > $size; done; }
 
 # It's closed before the sweep starts, or after three lines.
 each_size_runs 'echo "seed $1" >&2; echo lasted'
-{ sleep 0.5; sweep --from 1 --to 2 --seeds 3 --time-limit 2s; } | true
+{ sleep 0.5; sweep sh --from 1 --to 2 --seeds 3 --time-limit 2s 2>&1; } | true
 expect_all_to_last
-sweep --from 1 --to 3 --seeds 20 --time-limit 5s | head -3 > /dev/null
+sweep sh --from 1 --to 3 --seeds 20 --time-limit 5s 2>&1 | head -3 > /dev/null
 expect_all_to_last
 
 # It's paused for longer than the time limit, and nothing is lost.
 each_size_runs 'head -c 100000 /dev/zero | tr "\0" x >&2; echo lasted'
-sweep --from 1 --to 2 --seeds 2 --jobs 2 --time-limit 1s | { sleep 2.5; cat > err; }
+sweep sh --from 1 --to 2 --seeds 2 --jobs 2 --time-limit 1s 2>&1 | { sleep 2.5; cat > err; }
 expect_all_to_last
 [ "$(wc -c < err)" -eq 400000 ] || { wc -c err; exit 1; }
 
@@ -36,7 +29,7 @@ expect_all_to_last
 echo 'echo lasted >&2' > 1
 echo 'printf deadlocked >&2; sleep 30' > 2
 echo 'echo starved >&2; echo lasted' > 3
-sweep --from 1 --to 3 --seeds 1 --time-limit 1s | cat > err
+sweep sh --from 1 --to 3 --seeds 1 --time-limit 1s 2>&1 | cat > err
 diff - out <<'END'
 buffer  lasted  starved  crashed  timed out  unreadable  aborted  first failure
      1       0        0        0          0           1        0  seed 1: unreadable
@@ -46,10 +39,10 @@ buffer  lasted  starved  crashed  timed out  unreadable  aborted  first failure
 Recommended buffer size: 3
 exit code 0
 END
-grep -q deadlocked err || { cat err; exit 1; }
+expect_text err deadlocked
 
 each_size_runs 'head -c 500000 /dev/zero | tr "\0" x >&2; echo " overflow" >&2; exit 3'
-sweep --from 1 --to 1 --seeds 1 --time-limit 5s | cat > err
+sweep sh --from 1 --to 1 --seeds 1 --time-limit 5s 2>&1 | cat > err
 diff - out <<'END'
 buffer  lasted  starved  crashed  timed out  unreadable  aborted  first failure
      1       0        0        1          0           0        0  seed 1: exited with code 3

@@ -1,6 +1,7 @@
 #!/bin/sh
 # Checks that a process that outlives its run still counts toward --jobs.
 set -eu
+. "$(dirname "$0")/common.sh"
 
 # Size 1 starts a process, and size 2 looks for it. Stet's watcher is the simulator's parent, so with
 # that killed, as by a machine that's out of memory, nothing stops the process. The pause lets
@@ -46,7 +47,7 @@ if ctypes.CDLL(None).ptrace(PTRACE_SEIZE, pid, None, ctypes.c_void_p(PTRACE_O_TR
     sys.exit()
 time.sleep(6)
 END
-command -v python3 > /dev/null || { echo "python3 isn't installed" > "$SKIP_FILE"; exit 0; }
+need_python
 timeout 30 sh -c 'until [ -s survivor.pid ]; do sleep 0.1; done; exec python3 hold.py' &
 expect_to_wait unkillable 60
 wait $!

@@ -1,17 +1,9 @@
 #!/bin/sh
 # Gives real simulators words of their own.
 set -eu
+. "$(dirname "$0")/common.sh"
 
-# Takes the exit code and the command line, and the expected report on standard input.
-expect_sweep() {
-  expected_code=$1
-  shift
-  cat > expected
-  code=0
-  "$PROGRAM" --time-limit 20s "$@" > out 2> err || code=$?
-  [ "$code" = "$expected_code" ] || { echo "$*: exit code $code: $(cat out err)"; exit 1; }
-  diff expected out
-}
+limit="--time-limit 20s"
 
 cat > cell.sh <<'END'
 # usage: sh cell.sh [--hours N] BUFFER SEED
@@ -21,7 +13,7 @@ if [ $# != 2 ]; then echo "cell.sh: bad arguments" >&2; exit 2; fi
 if [ "$1" -ge $((hours * 5 + $2)) ]; then echo lasted; else echo starved; fi
 END
 
-expect_sweep 0 sh --arg cell.sh --from 40 --to 60 --step 10 --seeds 2 <<'END'
+expect_sweep 0 $limit sh --arg cell.sh --from 40 --to 60 --step 10 --seeds 2 <<'END'
 buffer  lasted  starved  crashed  timed out  unreadable  aborted  first failure
     40       0        2        0          0           0        0  seed 1: starved
     50       2        0        0          0           0        0
@@ -31,7 +23,7 @@ Recommended buffer size: 50
 END
 
 # The words may be anywhere, even before the simulator.
-expect_sweep 0 --arg cell.sh --from 50 --to 53 --arg=--hours sh --seeds 2 --arg 10 -j 1 <<'END'
+expect_sweep 0 $limit --arg cell.sh --from 50 --to 53 --arg=--hours sh --seeds 2 --arg 10 -j 1 <<'END'
 buffer  lasted  starved  crashed  timed out  unreadable  aborted  first failure
     50       0        2        0          0           0        0  seed 1: starved
     51       1        1        0          0           0        0  seed 2: starved
@@ -42,7 +34,7 @@ Recommended buffer size: 52
 END
 
 script='if [ "$1" -gt "$2" ]; then echo lasted; else echo starved; fi'
-expect_sweep 0 sh --arg=-c --arg "$script" --arg cell --from 2 --to 4 --seeds 3 <<'END'
+expect_sweep 0 $limit sh --arg=-c --arg "$script" --arg cell --from 2 --to 4 --seeds 3 <<'END'
 buffer  lasted  starved  crashed  timed out  unreadable  aborted  first failure
      2       1        2        0          0           0        0  seed 2: starved
      3       2        1        0          0           0        0  seed 3: starved
@@ -52,7 +44,7 @@ Recommended buffer size: 4
 END
 
 # This --help is the simulator's, which rejects it.
-expect_sweep 1 sh --arg cell.sh --arg=--help --from 60 --to 60 --seeds 2 <<'END'
+expect_sweep 1 $limit sh --arg cell.sh --arg=--help --from 60 --to 60 --seeds 2 <<'END'
 buffer  lasted  starved  crashed  timed out  unreadable  aborted  first failure
     60       0        0        2          0           0        0  seed 1: exited with code 2
 
@@ -60,9 +52,9 @@ Recommended buffer size: none
 END
 grep -q 'bad arguments' err
 
-expect_sweep 2 sh --arg cell.sh --from 40 --to 60 --seeds 2 --arg < /dev/null
+expect_sweep 2 $limit sh --arg cell.sh --from 40 --to 60 --seeds 2 --arg < /dev/null
 grep -q -- --arg err
-expect_sweep 2 sh --arg cell.sh --arg --jobs=2 --from 40 --to 60 --seeds 2 < /dev/null
+expect_sweep 2 $limit sh --arg cell.sh --arg --jobs=2 --from 40 --to 60 --seeds 2 < /dev/null
 grep -q -- --arg err
 "$PROGRAM" --help | grep -q -- '--arg WORD'
 
