@@ -56,3 +56,12 @@ log=$(printf 'caf\351.log')
 options="sh --arg cell.sh --arg $log --arg . $recorded"
 expect_refusal_of caf $options --seeds 1 --depends-on cell.sh
 expect_exit 0 "$PROGRAM" $options --seeds 1 --depends-on cell.sh --ignore "$PWD/$log"
+
+# To ignore a folder isn't to ignore what's in it, and there's nothing to ignore without a record.
+rm r.csv
+mkdir models
+echo 'echo lasted' > models/cell.sh
+one_run="--from 1 --to 1 --seeds 1 --time-limit 5s"
+expect_refusal_of models/cell.sh sh --arg models/cell.sh $one_run --record r.csv --ignore models
+expect_sweep 2 sh $one_run --ignore run.log < /dev/null
+expect_text err --record

@@ -1,5 +1,5 @@
 #!/bin/sh
-# Runs a series of real sweeps on one record. The simulator is sh, so each size is a script.
+# Runs real sweeps that build on their records. The simulator is sh, so each size is a script.
 set -eu
 . "$(dirname "$0")/common.sh"
 
@@ -87,3 +87,34 @@ printf 'call the supplier' > notes.txt
 expect_sweep 2 sh --from 1 --to 1 --seeds 1 --time-limit 5s --record notes.txt < /dev/null
 grep -q 'line 1' err
 [ "$(cat notes.txt)" = "call the supplier" ]
+
+# In a new record, size 2 changes a file that's depended on. That it's ignored too is no excuse.
+options="sh --from 1 --to 3 --seeds 1 -j 1 --time-limit 5s --record r.csv --depends-on rates.txt"
+echo 'cycle 60' > rates.txt
+echo 'echo starved' > 1
+echo 'echo cycle 5 > rates.txt; echo lasted' > 2
+echo 'echo lasted' > 3
+expect_sweep 2 $options --ignore rates.txt <<'END'
+buffer  lasted  starved  crashed  timed out  unreadable  aborted  first failure
+     1       0        1        0          0           0        0  seed 1: starved
+     2       0        0        0          0           0        1  seed 1: aborted
+END
+expect_text err changed
+
+# Once the file is put back, the run from before the change is reused.
+echo 'cycle 60' > rates.txt
+echo 'exit 9' > 1
+echo 'echo starved' > 2
+expect_sweep 0 $options --ignore rates.txt <<'END'
+buffer  lasted  starved  crashed  timed out  unreadable  aborted  first failure
+     1       0        1        0          0           0        0  seed 1: starved
+     2       0        1        0          0           0        0  seed 1: starved
+     3       1        0        0          0           0        0
+
+Reused 1 of 3 runs.
+Recommended buffer size: 3
+END
+
+# That record was begun with no words.
+expect_sweep 2 $options --ignore rates.txt --arg=-e < /dev/null
+expect_text err --arg
