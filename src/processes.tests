@@ -1,10 +1,20 @@
 import system { FakeDisk }
+import ./fake_proc { Stat }
 
 with Fs, Disk, FileInfo, FileControl = FakeDisk.new()
 
 test "a status is read whatever the process is called" (name: Text) {
-  Fs.files["/proc/9/stat"] =
-    concat(["9 ({name}) T 8 7 6 34816 6 4194368 ", "0 ".repeat(42), "21\n"])
+  stat = Stat {
+    pid: 9,
+    name,
+    state: "T",
+    parent: 8,
+    terminal: 34_816,
+    flags: 0x40_0040,
+    stop_signal: 21,
+  }
+
+  Fs.files["/proc/9/stat"] = stat.line()
   expect status(9) == Status {
     name: copy name.bytes,
     is_stopped: true,

@@ -2,6 +2,7 @@ import sim
 import system { FakeDisk }
 import tasks
 import unix { FakeProcess }
+import ./fake_proc { Stat }
 
 with Fs, Disk, FileInfo, FileControl = FakeDisk.new(), Process = FakeProcess.new()
 
@@ -10,7 +11,7 @@ const own_terminal = 34_816
 fn set_process(pid: Int, parent: Int, stop_signal: Int? = none, terminal: Int = own_terminal) {
   state = if stop_signal is none { "S" } else { "T" }
   Fs.files["/proc/{pid}/stat"] =
-    concat(["{pid} (sh) {state} {parent} 0 0 {terminal} {"0 ".repeat(44)}{stop_signal else 0}\n"])
+    Stat { pid, state, parent, terminal, stop_signal: stop_signal else 0 }.line()
   Fs.files["/proc/{parent}/task/{parent}/children"] = concat(["{pid} "])
 }
 
