@@ -1,5 +1,5 @@
 // These tests run the real main on a simulated machine, with fake simulators.
-import exec { Orphan, Script }
+import exec { Script }
 import file_details
 import net { Conn, Net }
 import shlex
@@ -12,11 +12,66 @@ import server/scenarios {
 }
 import ./backlog { gap_notice }
 
-const heading = "buffer  lasted  starved  crashed  timed out  unreadable  aborted  first failure\n"
+pub const heading =
+  "buffer  lasted  starved  crashed  timed out  unreadable  aborted  first failure\n"
 
-fn with_tool(scene: fn()) { scenarios.run(main, autostart: false, scene) }
+pub const one_run = "--from 1 --to 1 --seeds 1 --time-limit 5s"
 
-fn says(verdict: Str) -> Script { Script { steps: [:sleep(1s), :stdout("{verdict}\n")] } }
+pub type Jobs = Int where 1 <= it <= 7
+
+pub fn with_tool(scene: fn()) { scenarios.run(main, autostart: false, scene) }
+
+pub fn says(verdict: Str) -> Script { Script { steps: [:sleep(1s), :stdout("{verdict}\n")] } }
+
+// These are in the order of the table's columns.
+pub table Behavior | failure: Str {
+  lasts            | ""
+  starves          | "starved"
+  crashes          | "exited with code 9"
+  hangs            | "timed out"
+  garbles          | "unreadable"
+}
+
+// None stands for a run that lasts, so that whole sizes often do.
+pub data FakeRun { behavior: Behavior?, delay_ms: u8 }
+
+// The verdict comes in two pieces, so that the outputs of different runs interleave.
+pub fn script_for(fake: FakeRun) -> Script {
+  pause = Duration.from_ms(fake.delay_ms)
+  lasted = Script { steps: [:stdout("las"), :sleep(pause), :stdout("ted\n")] }
+  match fake.behavior else :lasts {
+    :lasts => lasted
+    :starves => Script { steps: [:stdout("star"), :sleep(pause), :stdout("ved\n")] }
+    :crashes => Script { ..lasted, code: 9 }
+    :hangs => Script { steps: lasted.steps + [:sleep(1h)] }
+    :garbles => Script { steps: lasted.steps + [:stdout("or did it?\n")] }
+  }
+}
+
+// The simulator has a file, as does what it depends on.
+pub fn with_simulator(scene: fn()) {
+  with_tool(() => {
+    write_file("cell", "version 1")
+    write_file("rates", "cycle 60")
+    scene()
+  })
+}
+
+pub fn recorded(options: Str) -> Text { "./cell --record runs.csv --depends-on rates {options}" }
+
+pub fn record_text() -> Text { read_file("runs.csv") else panic("there's a record") }
+
+// The runs' lines, without their times.
+pub fn recorded_runs() -> List<Text> {
+  record_text().lines()[2..].map(line => "{line.cut_last(',').0}")
+}
+
+pub fn expect_refusal(command: Str, reason: Str) {
+  before = read_file("runs.csv")
+  refusal = run_command(command)
+  expect refusal.exit_code == 2 and refusal.stdout == "" and refusal.stderr.contains(reason)
+  expect read_file("runs.csv") == before
+}
 
 test "the smallest size that lasts with every seed is recommended" with scenarios {
   with_tool(() => {
@@ -213,32 +268,6 @@ test "a slot is refilled as soon as it's free, and no sooner" with scenarios {
   })
 }
 
-// These are in the order of the table's columns.
-table Behavior | failure: Str {
-  lasts        | ""
-  starves      | "starved"
-  crashes      | "exited with code 9"
-  hangs        | "timed out"
-  garbles      | "unreadable"
-}
-
-// None stands for a run that lasts, so that whole sizes often do.
-data FakeRun { behavior: Behavior?, delay_ms: u8 }
-type Jobs = Int where 1 <= it <= 7
-
-// The verdict comes in two pieces, so that the outputs of different runs interleave.
-fn script_for(fake: FakeRun) -> Script {
-  pause = Duration.from_ms(fake.delay_ms)
-  lasted = Script { steps: [:stdout("las"), :sleep(pause), :stdout("ted\n")] }
-  match fake.behavior else :lasts {
-    :lasts => lasted
-    :starves => Script { steps: [:stdout("star"), :sleep(pause), :stdout("ved\n")] }
-    :crashes => Script { ..lasted, code: 9 }
-    :hangs => Script { steps: lasted.steps + [:sleep(1h)] }
-    :garbles => Script { steps: lasted.steps + [:stdout("or did it?\n")] }
-  }
-}
-
 test "matches a simple model" (fakes: [[FakeRun; 2]; 3], jobs: Jobs) with scenarios {
   with_tool(() => {
     var commands = List<List<Text>>(), rows = List<Text>(), good_sizes = List<Int>()
@@ -281,215 +310,6 @@ test "whatever fails, a size that starves is never recommended" with scenarios {
       )
       expect swept.stdout.ends_with("Recommended buffer size: 11\n")
     }
-  })
-}
-
-type StrayCount = Int where 0 <= it <= 8
-
-fn strays_of(count: Size) -> List<Orphan> {
-  List.filled_by(count, index => Orphan { pid: 9000 + index, is_running: true })
-}
-
-test "whatever outlives its run keeps a slot until it's gone" (jobs: Jobs, strays: StrayCount)
-    with scenarios {
-  with_tool(() => {
-    Exec.register("cell", Script { steps: [:sleep(10s), :stdout("lasted\n")] })
-    process = start_command("cell --from 1 --to 1 --seeds 21 --time-limit 1m -j {jobs}")
-    wait(5s)
-    Exec.orphans = strays_of(strays)
-
-    // The first runs end at 10s, and only the slots that the strays leave free are refilled.
-    wait(10s)
-    refilled = max(jobs - strays, 0)
-    expect Exec.calls.size == jobs + refilled
-
-    for edit stray in Exec.orphans { stray.is_running = false }
-    wait(9s)
-    expect Exec.calls.size == jobs + refilled + jobs
-    expect process.wait_for_exit(5m) == 0
-  })
-}
-
-test "strays that hold every slot for 10 seconds halt the sweep" with scenarios {
-  with_tool(() => {
-    Exec.register("cell", says("lasted"))
-    process = start_command("cell --from 10 --to 11 --seeds 2 --time-limit 5s -j 2")
-    wait(500ms)
-    Exec.orphans = strays_of(2)
-    wait(10s)
-    expect process.stdout() == ""
-    expect process.wait_for_exit(1s) == 2
-    expect process.stdout()
-      == heading + "    10       2        0        0          0           0        0\n"
-    expect process.stderr()
-      == "sweep: every slot is taken by a process that outlived its run, so no size is recommended\n"
-  })
-}
-
-test "a signal ends the wait for strays" with scenarios {
-  with_tool(() => {
-    Exec.register("cell", says("lasted"))
-    process = start_command("cell --from 10 --to 11 --seeds 1 --time-limit 5s -j 1")
-    wait(500ms)
-    Exec.orphans = strays_of(1)
-    wait(2s)
-    process.signal(:int)
-    expect process.wait_for_exit(1s) == 130
-    expect process.stderr() == "sweep: the sweep was interrupted, so no size is recommended\n"
-  })
-}
-
-test "a stray doesn't hold up a sweep that has nothing left to start" with scenarios {
-  with_tool(() => {
-    Exec.register("cell", says("lasted"))
-    process = start_command("cell --from 10 --to 10 --seeds 1 --time-limit 5s -j 1")
-    wait(500ms)
-    Exec.orphans = strays_of(1)
-    expect process.wait_for_exit(1s) == 0
-  })
-}
-
-test "nothing starts if the strays can't be counted, unless the system never could" with scenarios {
-  with_tool(() => {
-    Exec.register("cell", says("lasted"))
-    command = "cell --from 10 --to 10 --seeds 1 --time-limit 5s"
-    Exec.adopted.answer_next(:failed(:too_many))
-    expect run_command(command).exit_code == 2
-
-    Exec.adopted.answer_next(:ok([]))
-    Exec.adopted.answer_next(:failed(:too_many))
-    expect run_command(command).exit_code == 2
-    expect Exec.calls.is_empty()
-
-    Exec.adopt_orphans.answer_next(:failed(:unsupported))
-    expect run_command(command).exit_code == 0
-  })
-}
-
-test "a run is still timed while a stray holds the other slot" with scenarios {
-  with_tool(() => {
-    Exec.register("cell", says("lasted"))
-    Exec.register("cell", Script { steps: [:sleep(4s), :stdout("lasted\n")] }, ["10", "2"])
-    process = start_command("cell --from 10 --to 10 --seeds 3 --time-limit 5s -j 2")
-    wait(500ms)
-    Exec.orphans = strays_of(1)
-    expect process.wait_for_exit(5s) == 0
-  })
-}
-
-fn suspend(process: HostProcess, time: Duration) {
-  process.signal(:stop)
-  wait(time)
-  process.signal(:cont)
-}
-
-test "runs that a suspension makes late are aborted, and the sweep halts" with scenarios {
-  with_tool(() => {
-    Exec.register("cell", Script { steps: [:sleep(300ms), :stdout("lasted\n")] })
-    process = start_command("cell --from 1 --to 3 --seeds 2 --jobs 2 --time-limit 1s")
-    wait(100ms)
-    suspend(process, 2s)
-    expect process.wait_for_exit(1m) == 2
-    expect process.stdout() == heading + """
-           1       0        0        0          0           0        2  seed 1: aborted
-
-      """
-    expect process.stderr().contains("suspended")
-    expect Exec.calls.size == 2
-  })
-}
-
-test "a suspension either changes nothing, or halts the sweep and says why" (
-  fakes: [FakeRun; 4],
-  jobs: Jobs,
-  start_ms: u8,
-  length_ms: u8,
-) with scenarios {
-  with_tool(() => {
-    for index, fake in fakes { Exec.register("cell", script_for(fake), ["{10 + index}"]) }
-    command = "cell --from 10 --to 13 --seeds 1 --time-limit 400ms -j {jobs}"
-    undisturbed = run_command(command)
-    Exec.calls.clear()
-
-    process = start_command(command)
-    length = Duration.from_ms(length_ms) * 2
-    wait(Duration.from_ms(start_ms) * 2)
-    suspend(process, length)
-    exit_code = process.wait_for_exit(1m)
-    report = process.stdout()
-    if exit_code != 2 {
-      expect exit_code == undisturbed.exit_code and report == undisturbed.stdout
-      return
-    }
-
-    expect process.stderr().contains("suspended") and not report.contains("Recommended")
-
-    // Each run that was launched has a row, which is as it would have been, or else aborted.
-    expect report.lines().size == 1 + Exec.calls.size
-    for row in report.lines() {
-      expect undisturbed.stdout.lines().has(row) or row.ends_with("aborted")
-    }
-
-    // It takes a run that gives no verdict, or could have been seen late. The 50ms are for starting
-    // and ending it.
-    expect fakes.any(fake => {
-      fake.behavior is some(:hangs | :crashes | :garbles)
-        or Duration.from_ms(fake.delay_ms) + length + 50ms > 400ms
-    })
-  })
-}
-
-test "of the runs around a suspension, just the one in progress needs a verdict" with scenarios {
-  (earlier, during, later) =
-    (each(Behavior.all), each(Behavior.all), each(Behavior.crashes, Behavior.garbles))
-  with_tool(() => {
-    for index, behavior in [earlier, during, later] {
-      Exec.register("cell", script_for(FakeRun { behavior, delay_ms: 250 }), ["{10 + index}"])
-    }
-
-    process = start_command("cell --from 10 --to 12 --seeds 1 --time-limit 1s -j 1")
-    while Exec.calls.size < 2 { wait(10ms) }
-    suspend(process, 50ms)
-    exit_code = process.wait_for_exit(1m)
-    rows = process.stdout().lines().map(line => "{line}")
-    expect rows[1].ends_with(earlier.failure)
-    if during is :lasts | :starves {
-      expect exit_code != 2
-        and rows[2].ends_with(during.failure)
-        and rows[3].ends_with(later.failure)
-    } else {
-      expect exit_code == 2 and rows.size == 3 and rows[2].ends_with("aborted")
-      expect process.stderr().contains("suspended")
-    }
-  })
-}
-
-test "a run that starts after a suspension can still time out" with scenarios {
-  with_tool(() => {
-    Exec.register("cell", says("lasted"))
-    Exec.register("cell", Script { steps: [:sleep(1h)] }, ["11"])
-    process = start_command("cell --from 10 --to 11 --seeds 1 --time-limit 5s -j 1")
-    wait(500ms)
-    suspend(process, 2s)
-    expect process.wait_for_exit(1m) == 0
-    expect process.stdout().contains("seed 1: timed out")
-  })
-}
-
-test "a sweep that's killed while it's suspended shows no timeouts" with scenarios {
-  with_tool(() => {
-    Exec.register("cell", says("lasted"))
-    process = start_command("cell --from 10 --to 11 --seeds 1 --time-limit 5s -j 1")
-    wait(500ms)
-    process.signal(:stop)
-    wait(10s)
-    process.signal(:term)
-    process.signal(:cont)
-    expect process.wait_for_exit(1s) == 143
-    expect process.stdout() == heading + """
-          10       0        0        0          0           0        1  seed 1: aborted
-
-      """
   })
 }
 
@@ -611,33 +431,6 @@ test "after a signal, a reader that's a little slow gets everything, or else a n
         concat(["x".repeat(65_536), gap_notice])
       }
   })
-}
-
-// The simulator has a file, as does what it depends on.
-fn with_simulator(scene: fn()) {
-  with_tool(() => {
-    write_file("cell", "version 1")
-    write_file("rates", "cycle 60")
-    scene()
-  })
-}
-
-fn recorded(options: Str) -> Text { "./cell --record runs.csv --depends-on rates {options}" }
-
-const one_run = "--from 1 --to 1 --seeds 1 --time-limit 5s"
-
-fn record_text() -> Text { read_file("runs.csv") else panic("there's a record") }
-
-// The runs' lines, without their times.
-fn recorded_runs() -> List<Text> {
-  record_text().lines()[2..].map(line => "{line.cut_last(',').0}")
-}
-
-fn expect_refusal(command: Str, reason: Str) {
-  before = read_file("runs.csv")
-  refusal = run_command(command)
-  expect refusal.exit_code == 2 and refusal.stdout == "" and refusal.stderr.contains(reason)
-  expect read_file("runs.csv") == before
 }
 
 test "each run adds a line as soon as it's judged or aborted" with scenarios {
@@ -952,6 +745,7 @@ test "saving the same contents during a sweep changes nothing" with scenarios {
 }
 
 type Few = Int where 1 <= it <= 2
+
 data Round { from: Few, step: Few, seeds: Few, is_hasty: Bool, jobs: Jobs }
 
 test "a record changes no table, and no verdict is paid for twice" (
