@@ -2,10 +2,12 @@
 
 Sizes the parts buffer in front of a work cell that runs through the night without an operator. It
 runs a cell simulator for each buffer size and seed, a few runs at a time, and recommends the
-smallest size for which every seed lasted the shift.
+smallest size for which every seed lasted the shift. A run that crashes, takes too long or prints
+something unreadable counts as a failure.
 
 ## Running it
-`stet release` builds the sweep as out/main, and a cell simulator as out/cell.
+`stet release` builds the sweep as out/main, and a cell simulator as out/cell. This command tries
+five sizes with 20 random seeds each, four runs at a time:
 
     $ out/main out/cell --from 20 --to 60 --step 10 --seeds 20 --time-limit 5s --jobs 4
     buffer  lasted  starved  crashed  timed out  unreadable  aborted  first failure
@@ -25,8 +27,32 @@ The exit code is 0 if a size is recommended, 1 if none qualifies, 2 for a bad op
 record or a sweep that had to halt, as when the simulator can't be started, and 3 if the report
 couldn't be written.
 
-### The simulator's own arguments
+### Suspending it
+Ctrl-Z or SIGSTOP suspends the sweep, but not the runs in progress or their clocks, though one that
+writes a lot has to wait for it. Nobody can tell afterwards when such a run ended, or whether the
+wait made it fail. So if one would count as timed out, crashed or unreadable, it's aborted instead,
+and the sweep halts: it prints the table so far, recommends nothing and exits with 2. A verdict that
+came in time stands, and earlier and later runs are judged as usual.
+
+## The simulator
+Any program will do that's run as `SIMULATOR WORD... BUFFER SEED`, prints just the line `lasted` or
+`starved`, and exits with 0. Anything else is a failure. It can write what it likes to standard
+error. It gets the sweep's folder and environment, and no input. Any processes that it starts have
+to end within the time limit too. One that outlives its run even so is a *stray*, and counts toward
+`--jobs` until it's gone.
+
+To look into a failure, run it by hand:
+
+    $ out/cell 40 13
+    starved
+
+out/cell models an 8-hour shift that starts with a full buffer. The cell takes a part every 60
+seconds. The feeder adds one every 50 seconds, but jams about once an hour, for 1 to 15 minutes.
+Those figures are made up, and are at the top of src/cell/shift.stet.
+
+### Its own arguments
 Each `--arg WORD` gives the simulator one argument, ahead of the size and seed, in the order given.
+If your own simulator is a script called cell.py, you might write:
 
     $ out/main python3 --arg cell.py --arg=--hours --arg 10 \
         --from 20 --to 60 --step 10 --seeds 20 --time-limit 5s
@@ -36,12 +62,22 @@ may be empty, and spaces, quotes, `*` and `$` mean nothing to the sweep. Join on
 option on with `=`, even `--arg=--help`. A simulator that rejects its arguments and exits with 2 has
 crashed, like any other.
 
-### Suspending it
-Ctrl-Z or SIGSTOP suspends the sweep, but not the runs in progress or their clocks, though one that
-writes a lot has to wait for it. Nobody can tell afterwards when such a run ended, or whether the
-wait made it fail. So if one would count as timed out, crashed or unreadable, it's aborted instead,
-and the sweep halts: it prints the table so far, recommends nothing and exits with 2. A verdict that
-came in time stands, and earlier and later runs are judged as usual.
+### The terminal
+Runs are in the background, so the terminal stops one that asks for a password. It's then aborted,
+and the sweep halts and says why. That's so whichever of the run's processes asks, and whatever
+the run would have gone on to say.
+
+### Its standard error
+Each run's standard error is a pipe of its own, so what it does to that can't upset another run. The
+sweep passes on what's written there as it comes, unchanged. What each run writes stays in order, as
+do runs that don't overlap. If the sweep's own is slow, paused or closed, that makes no difference
+to any run, the table, the recommendation or the exit code.
+- While it's slow or paused, the runs go on. At least 4 MB of what's waiting is kept, and at most
+  8 MB. The rest is dropped, and a line in its place says so. Nothing is dropped on the way to an
+  ordinary file.
+- Once the runs are over, the sweep waits to pass on what it kept, so that the table comes last.
+  After Ctrl-C, SIGTERM or SIGHUP it waits for half a second at most, and drops the rest.
+- Once it's closed, what's written there is dropped.
 
 ## Keeping your runs
 With `--record FILE`, each run adds a line to FILE as soon as it's judged or aborted, and later
@@ -105,152 +141,84 @@ A sweep is refused before any run, and FILE is left as it was, if:
 If a write fails later, or the simulator or what it depends on changes during the sweep, it halts
 and says why.
 
-## The simulator
-Any program will do that's run as `SIMULATOR WORD... BUFFER SEED`, prints just the line `lasted` or
-`starved`, and exits with 0. Anything else is a failure. It can write what it likes to standard
-error. Any processes that it starts have to end within the time limit too.
-To look into a failure, run it by hand:
-
-    $ out/cell 40 13
-    starved
-
-out/cell models an 8-hour shift that starts with a full buffer. The cell takes a part every 60
-seconds. The feeder adds one every 50 seconds, but jams about once an hour, for 1 to 15 minutes.
-Those figures are made up, and are at the top of src/cell/shift.stet.
-
-### The terminal
-Runs are in the background, so the terminal stops one that asks for a password. It's then aborted,
-and the sweep halts and says why. That's so whichever of the run's processes asks.
-
-### Its standard error
-Each run's standard error is a pipe of its own, so what it does to that can't upset another run. The
-sweep passes on what's written there as it comes, unchanged. What each run writes stays in order, as
-do runs that don't overlap. If the sweep's own is slow, paused or closed, that makes no difference
-to any run, the table, the recommendation or the exit code.
-- While it's slow or paused, the runs go on. At least 4 MB of what's waiting is kept, and at most
-  8 MB. The rest is dropped, and a line in its place says so. Nothing is dropped on the way to an
-  ordinary file.
-- Once the runs are over, the sweep waits to pass on what it kept, so that the table comes last.
-  After Ctrl-C, SIGTERM or SIGHUP it waits for half a second at most, and drops the rest.
-- Once it's closed, what's written there is dropped.
-
 ## Limits
+**Good runs can be timed out.**
+- A `--jobs` far above the number of cores can slow good runs past their time limit.
+- The sweep waits while it reads a recorded simulator's files again, which it does if one is
+  touched. So touching a very large `--depends-on` file during a sweep can time good runs out.
+- So can a stalled disk that holds the record or standard error, since the sweep waits for its
+  writes. Another user's terminal, as after `su`, may hold up standard error in the same way.
+
+**Runs from a changed file can be reused.**
+- A change through an open memory map may not be noticed.
+- A change that's made and undone again, with no run ending in between, looks like a mere touch,
+  which doesn't halt the sweep. A run that read the changed file in that time is recorded.
+
+**A record needs some care.**
+- A report that's sent to the record's own file is lost (with `>`), or spoils the record (`>>`).
+- A large file that's named as the record by mistake is read whole before it's refused.
+- A record is refused if its first line gains `,,,` or a byte order mark, as a spreadsheet may add
+  on saving.
+- A record that was begun with words, and is opened with none, is refused as "changed".
+- The warning about an earlier sweep is only for the recommended size, and is lost if that seed
+  later times out.
+
+**Starting a run has its limits.**
+- Relative folders in PATH are skipped, so the simulator may not be the one that your shell finds.
+- A run can't open `--arg <(…)`, so give it an ordinary file.
+- Each run in progress takes about six file descriptors. A `--jobs` that needs more than the hard
+  limit on open files halts the sweep.
 - A start takes a millisecond or two. If the sweep is suspended just then, for over 30 seconds, that
   run is aborted and the sweep halts as "suspended", even if the time limit is longer.
 - SIGSTOP to the whole job can also catch a start so that the job's SIGCONT misses it. A second
   thread then resumes it within a tenth of a second. That needs Linux's /proc, and without it or the
   thread, the sweep can hang. Ctrl-Z is safe either way.
-- A password prompt from a process that the simulator started is only noticed on Linux. The sweep
-  looks ten times a second, or less often if there are hundreds of processes, and just before the
-  time limit. A run that gives up on its prompt between two looks is judged as usual.
+
+**A password prompt can be missed.**
+- One from a process that the simulator started is only noticed on Linux. The sweep looks ten times
+  a second, or less often if there are hundreds of processes, and just before the time limit. A run
+  that gives up on its prompt between two looks is judged as usual.
 - Inside `$(…)` in an interactive shell, the terminal stops nothing. A prompt there fails at once,
   and the run is judged by what it does next.
-- Each run in progress takes about six file descriptors. A `--jobs` that needs more than the hard
-  limit on open files halts the sweep.
-- A write to standard error blocks if it goes to a file on a stalled disk, and may if it goes to
-  another user's terminal, as after `su`. The sweep and any run that writes are held up meanwhile,
-  so a stall as long as the time limit can time a run out.
-- The same goes for the record, since the sweep waits for its lines to reach the disk. It also waits
-  while it reads the simulator's files again, which it does if one is touched during the sweep.
-- Touching the simulator, or what it depends on, doesn't halt a recorded sweep. A change that's made
-  and undone again, with no run ending in between, looks just like a touch. A run that read the
-  changed file in that time is recorded, and can be reused.
 
 ## What's proved
-**The answer**
-- For any table of outcomes, the size that's selected is the smallest for which every seed passed,
-  and none is selected only if there's no such size. A missing seed isn't a pass.
-- Unless the options or the record are refused, there's one sweep and one report, for those options.
-- If a finished sweep's report can be written, its last line names the selected size, or says
-  "none". The exit code is 0 or 1 to match, unless a signal ends the sweep.
-- A recommended size is in the range. For each seed at that size, either the record has it as
-  `lasted` within the time limit, or its process exited with 0, left no process that had to be
-  killed, and printed just the line `lasted`.
-- A halted sweep prints nothing but its table on standard output, so it recommends nothing.
+`stet prove` shows that these promises hold for every input.
+- **The answer.** A finished sweep recommends the smallest size at which every seed passed, or
+  "none" if there's no such size, and its exit code matches. A halted sweep recommends nothing.
+- **Each run.** A run passes exactly when it's seen to exit with 0 in time, leaves no process to be
+  killed, and prints just `lasted`. It's judged by its own exit and output, or else aborted. If it's
+  known to have overlapped a suspension, it either gives a verdict in time or is aborted.
+- **The table.** Each run that was launched or reused is counted exactly once, even after Ctrl-C. A
+  finished sweep has just the sizes and seeds that you asked for, with none aborted. Unless it was
+  suspended, a sweep is never halted by a crash, a timeout or unreadable output alone.
+- **The processes.** A run starts only while the runs in progress and the strays that were found
+  number fewer than `--jobs`. It's started with your simulator, your words, its own size and seed,
+  your time limit and no input.
+- **The record.** Of the lines that were read, a run is reused only if its last says `lasted` or
+  `starved` within the time limit. If the record has another simulator's hash, or a word was found
+  to name a file that isn't accounted for, nothing starts. Each launched run adds one line to an
+  open record, or the sweep halts. That line says `aborted` unless a check after the run found no
+  change to the simulator.
+- **Standard error.** Each run has a new pipe for it. What's waiting to be passed on is held in
+  order and takes at most 8 MB, apart from notices. None is dropped for lack of room below 4 MB.
 
-**The table**
-- A run is judged a pass exactly when it exited with 0 within its time limit, left no process
-  that had to be killed, and printed just the line `lasted`. Measuring its time is only tested.
-- A run has crashed only if it exited with a code other than 0, or was killed by a signal. It's
-  unreadable only if it exited with 0 or printed too much.
-- A run has timed out only if it was killed at its limit, or the sweep saw it end after that. If
-  the sweep is held up, a run that was really in time can look late (see Limits).
-- A run that's known to have been in progress during a suspension keeps a verdict that came in time,
-  and is otherwise aborted. Knowing which runs those are is only tested.
-- A launched run is judged by its own exit and its own output, or else is aborted. A sweep that
-  finishes has none aborted.
-- Each run that was launched or reused is counted in the table exactly once, even after Ctrl-C, and
-  no other run is. Its outcome is never changed.
-- A sweep that finishes has an outcome for each size and seed that you asked for, and no other.
-- A sweep halts only if it's interrupted or was suspended, a run can't be started or is found to be
-  stopped by the terminal, *strays* (processes that outlive their runs) take every slot or can't be
-  counted, the record can't be written, or a recorded simulator is found to have changed. A crash, a
-  timeout or unreadable output never halts it, unless it has been suspended.
-
-**The record**
-
-These are about a record that the sweep has open. That `--record` opens the file that you named, and
-keeps it open to the end, is only tested.
-- A run is reused only if it was asked for, and its last line says `lasted` or `starved` within the
-  time limit. It then has that verdict, and isn't launched. Reading the lines is only tested.
-- A record is accepted only if its first line has the hash of the simulator and words that the runs
-  get. That the hash changes with the simulator's contents, its words and its `--depends-on` files
-  is only tested.
-- A record is opened only after those words have been checked, and none was found to name a file
-  that isn't accounted for. Finding such a word is only tested.
-- If a record is refused, nothing is started and there's no report.
-- Until a write fails, each launched run adds one line, with its own size, seed and outcome, before
-  it goes in the table. If a write fails, the sweep halts.
-- A line says `aborted` unless the simulator was checked after that run had ended, and no change was
-  found. Noticing a change is only tested.
-
-**The processes**
-- A run starts only while the runs in progress and the strays number fewer than `--jobs`. The strays
-  are counted again after any run has ended. Finding them is only tested.
-- A run's command is the simulator that was named, the `--arg` words as they were read, unchanged
-  and in order, and then that run's own size and seed. The only exception is a command that Stet
-  rejects, which starts nothing. That it rejects none that you can type is only tested.
-- Each run is given the time limit that you asked for, and so are the processes that it starts.
-- A run goes in the table only after it has ended, or after the sweep has stopped all of its runs.
-
-**Standard error**
-- A run gets no input, and its standard error is a new pipe, never the sweep's own or another run's.
-  That each pipe is always read, and the order of what's passed on, are only tested.
-- The sweep's own code writes no messages while it times the runs. Stet itself may write one, which
-  begins with `Exec:`.
-- What's waiting to be passed on is held in order, and takes at most 8 MB, apart from notices. None
-  is dropped for lack of room unless 4 MB has been kept, and then a notice follows it. Passing it on
-  is only tested.
-
-Each run also needs a *ticket* to start, and the compiler refuses any code that drops a ticket
-without recording an outcome.
-
-## Where the proofs stop
-- They take the word of Stet's `exec` and `children` libraries for what a process printed, how it
-  ended, whether the terminal stopped it, and that once a run has ended, all that it started is gone
-  or is a stray.
-- They don't show that a sweep ends. One that's still stuck about 15 seconds after Ctrl-C, SIGTERM
-  or SIGHUP ends with no table.
-- They don't show that it never panics. These are checked at run time, and would end it with no
-  table: that no run has two tickets or two processes at once, that a free slot has a ticket, that
-  the record is handed to the sweep once, and that all that `children` reports is the standard
-  output or the end of a run in progress.
+The proofs take the word of Stet's libraries for what a process printed and how it ended. They don't
+show that a sweep ends, or that it never fails one of its own internal checks. One that does fail,
+or that's still stuck about 15 seconds after Ctrl-C, ends with no table.
 
 ## What's only tested
-- What a real simulator gets: its words, byte for byte, its size and seed, the sweep's folder and
-  environment, and no input.
-- Timing a run, killing it at its limit, and that all that it started is gone before the next run
-  takes its slot. Also that a free slot is refilled at once, and the wait for strays.
-- Noticing that the terminal has stopped any of a run's processes.
-- Noticing a suspension, and that one in which every run gives a verdict in time changes nothing.
-- That the sweep carries on when it's resumed, whenever it was suspended.
-- That a slow, paused or closed standard error changes no report, what reaches it, and when.
-- Which signals halt the sweep, and that it then ends by that signal.
-- The record's text, the time in each line, and that every run that can be reused is.
-- That a record can be carried on from after a kill, a power cut or a failing disk, that two sweeps
-  can't share one, and that one that's refused is left as it was.
-- The count of reused runs, and the warning about an earlier sweep.
-- Which column counts each outcome.
-- Turning the rows into text, their order, the first failure, and the warning about a larger size.
-- Reading the options, their defaults, and the exit code for a bad one.
-- The cell simulator.
+`stet test --scripts` tries the rest, on a simulated machine and with real processes.
+- **The answer.** Tests cover reading the options, the warnings, the count of reused runs, and
+  ending by a signal.
+- **Each run.** They cover timing it, killing it at its limit, and noticing a suspension or a
+  password prompt. They also show that the sweep carries on when it's resumed.
+- **The table.** They cover its text and order, which column counts each outcome, and the first
+  failure.
+- **The processes.** They cover finding strays, refilling a free slot at once, that all that a run
+  started is gone first, and that a real simulator gets your words, folder and environment intact.
+- **The record.** They cover opening the file that you named, its text and times, finding the words
+  that name files, and noticing a changed simulator. They also show that all the runs that can be
+  reused are, that older records still open, that a record outlasts a kill, a power cut or a failing
+  disk, that two sweeps can't share one, and that a refused one is left as it was.
+- **Standard error.** They cover passing it on, and that a slow or closed one changes no report.
+- **The cell simulator.** They cover its model of the shift, and the first example above.
