@@ -297,7 +297,8 @@ pub fn run(
   Sweep { outcomes: book.outcomes, halt }
 }
 
-fn next_step(book: Ledger, edit pool: Simulators, strays: Strays) -> Step {
+// It's inline for the sake of `run`'s proof, which a fresh search doesn't find otherwise.
+inline fn next_step(book: Ledger, edit pool: Simulators, strays: Strays) -> Step {
   claim if result is :launch(_, _) {
     last Strays.count returned stray_count and book.running.size + stray_count < book.max_running
   }
